@@ -1,0 +1,60 @@
+// The shapes that the grocer builds, before any fruit is sold.
+import ./place { Packing, Place }
+
+// Each layer's side is `taper` oranges shorter than the one below. A free-standing stack loses half
+// an orange on every side. One in a corner loses that at the back, which is the least that leaves
+// each orange all its supports, and three times as much at the front, so it leans into the corner.
+pub table Form | title: Str           | packing: Packing | taper: Int | has_triangles: Bool {
+  square       | "Square pyramid"     | :square          | 1          | false
+  triangle     | "Triangular pyramid" | :triangular      | 1          | true
+  ridge        | "Long ridge"         | :square          | 1          | false
+  steps        | "Corner steps"       | :square          | 2          | false
+  wedge        | "Corner wedge"       | :square          | 2          | true
+}
+
+pub fn Form.is_in_corner(self) -> Bool { self is :steps | :wedge }
+
+// `side` is the number of rows on the table, and each row of a ridge is `stretch` oranges longer.
+pub data Shape { form: Form, side: u8, stretch: u8 = 0 }
+
+pub fn Shape.rows_in(self, layer: Int) -> Int { Int(@side) - @form.taper * layer }
+
+pub fn Shape.row_length(self, layer: Int, row: Int) -> Int {
+  @rows_in(layer) + Int(@stretch) - if @form.has_triangles { row } else { 0 }
+}
+
+pub fn Shape.holds(self, place: Place) -> Bool {
+  0 <= place.layer < @side
+    and 0 <= place.row < @rows_in(place.layer)
+    and 0 <= place.column < @row_length(place.layer, place.row)
+}
+
+pub fn Shape.places(self) -> Set<Place> {
+  claim every place: Place { result.has(place) == @holds(place) }
+
+  var places = Set<Place>()
+  for layer in 0..Int(@side) {
+    invariant every p: Place { places.has(p) == (@holds(p) and p.layer < layer) }
+
+    for row in 0..@rows_in(layer) {
+      invariant every p: Place {
+        places.has(p) == (@holds(p) and comes_before(p, layer, row, 0))
+      }
+
+      for column in 0..@row_length(layer, row) {
+        invariant every p: Place {
+          places.has(p) == (@holds(p) and comes_before(p, layer, row, column))
+        }
+
+        places.add(Place { layer, row, column })
+      }
+    }
+  }
+
+  places
+}
+
+spec fn comes_before(place: Place, layer: Int, row: Int, column: Int) -> Bool {
+  if place.layer != layer { return place.layer < layer }
+  if place.row != row { place.row < row } else { place.column < column }
+}
