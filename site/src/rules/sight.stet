@@ -69,3 +69,34 @@ pub fn hides_gap(packing: Packing, orange: Place, gap: Place) -> Bool {
   (near, far) = (disc_at(packing, orange), disc_at(packing, gap))
   near.is_in_front_of(far) and near.is_within(gap_clearance, far.center)
 }
+
+// An orange is in view if at least this percentage of its face shows. A glint through a crack
+// between two others doesn't count.
+pub const least_percent_in_view = 10
+
+// Points that are spread evenly over an orange's face, relative to its center.
+const face: List<Spot> = spread_over_face()
+
+fn spread_over_face() -> List<Spot> {
+  spacing = radius / 7
+  var points = List<Spot>()
+  for x in -7..=7 {
+    for y in -7..=7 {
+      if x * x + y * y < 7 * 7 { points.push(Spot { x: x * spacing, y: y * spacing }) }
+    }
+  }
+
+  points
+}
+
+// Whether the player can see `disc`, which is one of the stack's `discs`.
+pub fn Disc.is_in_view(self, discs: [Disc]) -> Bool {
+  covers =
+    discs.filter(other => other.is_in_front_of(self) and other.is_within(2 * radius, @center))
+  showing = face.count(point => {
+    spot = Spot { x: @center.x + point.x, y: @center.y + point.y }
+    not covers.any(cover => cover.is_within(radius, spot))
+  })
+
+  showing * 100 >= face.size * least_percent_in_view
+}

@@ -27,6 +27,9 @@ pub fn Stack.new(shape: Shape) -> Stack {
 
 pub fn Stack.packing(self) -> Packing { @shape.form.packing }
 
+// The places that fruit has been sold from.
+pub fn Stack.gaps(self) -> List<Place> { @shape.places().difference(@oranges).keys() }
+
 // Takes an orange away, unless it's holding another up or the player couldn't see the gap.
 pub fn Stack.sell(edit self, place: Place) -> Bool {
   spec packed = old @packing()
