@@ -1,0 +1,44 @@
+// A day at the market is ten stacks, which get larger and less regular. A market's number decides
+// them all, so that two people can play the same one.
+import random
+import ./customers { Percent }
+import ./shape { Form, Shape }
+import ./stack { Stack }
+
+pub const round_count = 10
+
+pub type MarketNumber = Int where 1 <= it <= 9999
+pub type Round = Int where 0 <= it < round_count
+
+// One way to fill a round. The stack's side is between `least` and `most`.
+data Plan { form: Form, least: u8, most: u8, sold: Percent = 0 }
+
+table plans_for(round: Round) -> List<Plan> {
+  0    => [Plan { form: :square, least: 4, most: 5 }]
+  1    => [Plan { form: :triangle, least: 6, most: 8 }]
+  2    => [Plan { form: :ridge, least: 5, most: 6 }]
+  3    => [Plan { form: :square, least: 7, most: 8 }, Plan { form: :triangle, least: 9, most: 10 }]
+  4    => [Plan { form: :steps, least: 10, most: 12 }]
+  5    => [Plan { form: :square, least: 9, most: 10, sold: 25 }]
+  6    => [Plan { form: :ridge, least: 8, most: 9 }, Plan { form: :triangle, least: 12, most: 13 }]
+  7    => [Plan { form: :wedge, least: 16, most: 18 }]
+  8    => [
+    Plan { form: :ridge, least: 11, most: 12, sold: 50 },
+    Plan { form: :square, least: 13, most: 13, sold: 45 },
+  ]
+  else => [Plan { form: :square, least: 12, most: 13 }, Plan { form: :ridge, least: 10, most: 11 }]
+}
+
+pub fn stack_for(market: MarketNumber, round: Round) -> Stack {
+  var rng = random.stream(market, round)
+  plan = rng.choice(plans_for(round)) else panic("every round has a plan")
+  side = u8(rng.between(plan.least, plan.most))
+  stretch = if plan.form == :ridge { u8(rng.between(3, 6)) } else { 0 }
+
+  var stack = Stack(Shape { form: plan.form, side, stretch })
+  if plan.sold > 0 {
+    customers.serve(edit stack, rng.between(plan.sold - 5, plan.sold), edit rng)
+  }
+
+  stack
+}
