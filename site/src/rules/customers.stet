@@ -15,7 +15,7 @@ pub fn serve(edit stack: Stack, percent: Percent, edit rng: Rng) {
   var wishes = stack.oranges.map(place => {
     at = stack.packing().center(place)
     nearness = at.x * side.cos() + at.y * side.sin()
-    (place, at.z + 0.7 * nearness + 1.6 * rng.float())
+    (place, at.z + 0.5 * nearness + 1.6 * rng.float())
   })
 
   wishes.sort_by(((_, appeal)) => -appeal)

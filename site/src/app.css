@@ -1,0 +1,5 @@
+.page { max-width: 80rem; margin-inline: auto; padding: 0.75rem clamp(0.5rem, 2vw, 1.5rem) 2rem; }
+
+.masthead { display: flex; flex-wrap: wrap; align-items: center; gap: 0.25rem 0.6rem; margin-bottom: 0.75rem; }
+.masthead img { width: 2rem; }
+.masthead h1 { margin: 0 auto 0 0; font-size: clamp(1.35rem, 3vw, 1.9rem); }

@@ -1,0 +1,48 @@
+// A stack that's been counted and made ready to draw. It's measured in oranges' radii.
+import ../rules/count { Count, Layer }
+import ../rules/place { Place }
+import ../rules/shape { Shape }
+import ../rules/sight
+import ../rules/stack { Stack }
+import ./furniture { Furniture, in_radii }
+import ./geometry { Bounds, Point, bounds_of }
+import ./lighting { Shade }
+
+pub type Kind = seen | hidden | gap
+
+// An orange, or the gap that one left.
+pub data Fruit { kind: Kind, standing: Point, tilt: F64, shade: Shade }
+
+// One layer. Its fruit is in the order that it's drawn in, from the back to the front.
+pub data Slice { fruit: List<Fruit>, count: Count, standing: Bounds }
+
+pub data Exhibit { shape: Shape, slices: List<Slice>, count: Count, furniture: Furniture }
+
+pub fn Exhibit.new(stack: Stack) -> Exhibit {
+  layers = count.layers_of(stack)
+  Exhibit {
+    shape: stack.shape,
+    slices: layers.map(layer => slice_of(stack, layer)),
+    count: count.count_of(layers),
+    furniture: furniture.furniture_for(stack.shape),
+  }
+}
+
+fn slice_of(stack: Stack, layer: Layer) -> Slice {
+  var fruit = layer.seen.map(place => fruit_at(stack, place, :seen))
+    + layer.hidden.map(place => fruit_at(stack, place, :hidden))
+    + layer.gaps.map(place => fruit_at(stack, place, :gap))
+  fruit.sort_with((a, b) => a.standing.y < b.standing.y)
+  Slice {
+    standing: bounds_of(fruit.map(each => each.standing), margin: 1.0),
+    count: Count { seen: layer.seen.size, hidden: layer.hidden.size },
+    fruit,
+  }
+}
+
+fn fruit_at(stack: Stack, place: Place, kind: Kind) -> Fruit {
+  // Each stalk points its own way, so that the fruit doesn't look stamped out.
+  tilt = F64((place.layer * 53 + place.row * place.row * 29 + place.column * 71) % 130) - 65.0
+  standing = in_radii(sight.disc_at(stack.packing(), place).center)
+  Fruit { kind, standing, tilt, shade: lighting.shade_of(stack, place) }
+}

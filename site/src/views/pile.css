@@ -1,0 +1,14 @@
+.mat { fill: #2f5a2c; stroke: #47783c; stroke-width: 0.35; stroke-linejoin: round; }
+.slat { fill: #ecd0a0; stroke: #8a6540; stroke-width: 0.08; }
+.slat.far { fill: #c9a674; }
+
+.ripe { --gleam: #ffd98a; --peel: #ff9a1a; --rim: #b84605; --night: #4a0c00; }
+.shade-0 { --shadow: 0%; }
+.shade-1 { --shadow: 11%; }
+.shade-2 { --shadow: 20%; }
+.shade-3 { --shadow: 29%; }
+stop:nth-child(1) { stop-color: color-mix(in oklab, var(--gleam), var(--rim) calc(var(--shadow) * 2)); }
+stop:nth-child(2) { stop-color: color-mix(in oklab, var(--peel), var(--night) var(--shadow)); }
+stop:nth-child(3) { stop-color: color-mix(in oklab, var(--rim), var(--night) var(--shadow)); }
+
+.stalk { fill: #4d5a14; opacity: 0.75; }
