@@ -6,6 +6,22 @@
   --radius: 12px;
   --font-heading: "Iowan Old Style", "Palatino Linotype", Palatino, Georgia, "Liberation Serif", serif;
   --paper: light-dark(#fbf4e6, #1a1611);
+  --chalk: #fbf1dc;
 }
 
 body { background: var(--paper); }
+
+/* The stall on the left, and a column of cards on the right. */
+.workspace { display: grid; grid-template-columns: minmax(0, 1fr) 26rem; gap: 1rem; align-items: start; }
+.sidebar { display: grid; grid-template-columns: minmax(0, 1fr); gap: 1rem; }
+
+@media (max-width: 56rem) {
+  .workspace { grid-template-columns: minmax(0, 1fr); gap: 0.75rem; }
+}
+
+.eyebrow { color: var(--muted-foreground); font-size: 0.75rem; font-weight: 600; letter-spacing: 0.08em; text-transform: uppercase; }
+
+/* A row of large numbers, each under its name. */
+.figures { display: flex; justify-content: space-between; gap: 0.75rem; margin: 0; }
+.figures dt { color: var(--muted-foreground); font-size: 0.8rem; white-space: nowrap; }
+.figures dd { margin: 0; font: 700 2.1rem/1.1 var(--font-heading); font-variant-numeric: lining-nums tabular-nums; }

@@ -1,8 +1,4 @@
-import ./rules/shape { Shape }
-import ./rules/stack { Stack }
-import ./scene/exhibit { Exhibit }
-import ./views/pile { Pile }
-import ./views/stall { Stall }
+import ./views/play { Play }
 
 view Page() {
   <div class="page">
@@ -10,10 +6,6 @@ view Page() {
       <img src="/favicon.svg" alt=""/>
       <h1>"Count the Hidden Oranges"</h1>
     </header>
-    <main>
-      <Stall label="A square pyramid of oranges">
-        <Pile exhibit={Exhibit(Stack(Shape { form: :square, side: 6 }))}/>
-      </Stall>
-    </main>
+    <main><Play/></main>
   </div>
 }

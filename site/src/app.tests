@@ -1,4 +1,5 @@
-import test_tabs { css, open_tab }
+import test_tabs { css, open_tab, wait }
+import ./helpers { figures, guess, open_game }
 
 with test_tabs
 
@@ -6,4 +7,55 @@ test "the stall draws every orange of its stack, even the hidden ones" {
   tab = open_tab("/")
   expect tab.count(css(".layer")) == 6
   expect tab.count(css(".orange")) == 36 + 25 + 16 + 9 + 4 + 1
+}
+
+test "a stack shows for five seconds, and then it's gone behind the shutter" {
+  tab = open_tab("/")
+  tab.click("Show the first stack")
+  expect tab.texts(css(".shutter text")) == ["Ready?"]
+  wait(1s)
+  expect tab.count(css(".shutter")) == 0 and tab.texts(css(".countdown text")) == ["5"]
+  wait(4800ms)
+  expect tab.count(css(".shutter")) == 0 and tab.texts(css(".countdown text")) == ["1"]
+  wait(500ms)
+  expect tab.texts(css(".shutter text")) == ["How many?"]
+  expect tab.count(css(".orange")) == 0
+  expect tab.is_focused("How many oranges?")
+}
+
+test "the answer is the number of oranges that were drawn" {
+  tab = open_game()
+  tab.click("Show the first stack")
+  drawn = tab.count(css(".orange"))
+  wait(7s)
+  guess(tab, drawn * 2)
+  expect figures(tab) == ["{drawn * 2}", "{drawn}"]
+  expect tab.texts(css(".result")) == ["{drawn} too many +50 points"]
+}
+
+test "a guess that's begun during the look is kept when the shutter falls" {
+  tab = open_game()
+  tab.click("Show the first stack")
+  tab.type("How many oranges?", "4")
+  wait(7s)
+  expect tab.value("How many oranges?") == "4"
+}
+
+test "a guess that isn't a count of oranges is refused" {
+  tab = open_game()
+  tab.click("Show the first stack")
+  tab.type("How many oranges?", each("", "0", "-3", "2.5", "lots", "10000"))
+  tab.click("Count them")
+  expect tab.is_visible("Count them") and figures(tab).is_empty()
+}
+
+test "the look waits while the tab is hidden" {
+  tab = open_game()
+  tab.click("Show the first stack")
+  wait(2s)
+  tab.hide()
+  wait(1m)
+  tab.show()
+  wait(1s)
+  expect tab.is_visible("Have a good look.")
 }

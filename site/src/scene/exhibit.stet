@@ -16,7 +16,13 @@ pub data Fruit { kind: Kind, standing: Point, tilt: F64, shade: Shade }
 // One layer. Its fruit is in the order that it's drawn in, from the back to the front.
 pub data Slice { fruit: List<Fruit>, count: Count, standing: Bounds }
 
-pub data Exhibit { shape: Shape, slices: List<Slice>, count: Count, furniture: Furniture }
+pub data Exhibit {
+  shape: Shape,
+  slices: List<Slice>,
+  count: Count,
+  sold: Int,
+  furniture: Furniture,
+}
 
 pub fn Exhibit.new(stack: Stack) -> Exhibit {
   layers = count.layers_of(stack)
@@ -24,6 +30,7 @@ pub fn Exhibit.new(stack: Stack) -> Exhibit {
     shape: stack.shape,
     slices: layers.map(layer => slice_of(stack, layer)),
     count: count.count_of(layers),
+    sold: stack.gaps().size,
     furniture: furniture.furniture_for(stack.shape),
   }
 }

@@ -1,5 +1,6 @@
 // The market stall, which is the stage that every stack is shown on.
 import ../scene/staging { stage_height, stage_width }
+import ../scene/timeline
 
 const stripe_count = 16
 const stripe_width = stage_width / F64(stripe_count)
@@ -41,5 +42,35 @@ pub view Counter(edge: F64) {
     for plank in 0..8 {
       <path d="M 0 {plank * (plank + 10) * 4} h {stage_width}"/>
     }
+  </g>
+}
+
+// The shutter is up when `closed` is 0, and down when it's 1.
+pub view Shutter(closed: F64, sign: Str) {
+  <g class="shutter" transform="translate(0 {((closed - 1.0) * stage_height).round_to(1)})">
+    for slat in 0..20 {
+      <rect y={slat * 32} width={stage_width} height="32"/>
+      <path d="M 0 {slat * 32 + 4} h {stage_width}"/>
+    }
+    <rect class="handle" x="350" y="600" width="100" height="14" rx="7"/>
+    <g transform="translate(400 320) rotate(-3)">
+      <path class="string" d="M -130 -70 L 0 -150 L 130 -70"/>
+      <rect class="sign" x="-210" y="-75" width="420" height="150" rx="14"/>
+      <text y="22">{sign}</text>
+    </g>
+  </g>
+}
+
+pub view Countdown(left: F64) {
+  <g class="countdown" transform="translate(736 128)">
+    <circle r="34"/>
+    <circle
+      class="left"
+      r="34"
+      transform="rotate(-90)"
+      pathLength={timeline.look_seconds}
+      stroke-dasharray="{left.round_to(2)} {timeline.look_seconds}"
+    />
+    <text y="13">{left.ceil().to_fixed(0)}</text>
   </g>
 }

@@ -1,0 +1,76 @@
+// The panel beside the stall, which says what's happening and takes the player's guess.
+import ../game
+import ../rules/day { Guess, Outcome }
+import ../rules/market { round_count }
+import ./words
+
+pub view Panel() {
+  <section class="card panel" aria-label="Your turn" tabindex="-1">
+    match game.phase {
+      :waiting => <Welcome/>
+      :looking | :guessing => <Question/>
+      :counted => if game.day.outcomes.last() is some(outcome) { <Answer outcome={outcome}/> }
+    }
+  </section>
+}
+
+view Welcome() {
+  <h2>"How many oranges?"</h2>
+  <p>
+    "You get five seconds with each of the grocer's ten stacks. Guess how many oranges it holds, "
+    <em>"including all those you can't see"</em> ". Then watch it come apart."
+  </p>
+  <p class="muted">
+    "No tricks: every stack is solid, and any fruit that's been sold leaves a gap you can see."
+  </p>
+  <button class="primary" autofocus on.click={game.show_next_stack()}>
+    "Show the first stack"
+  </button>
+}
+
+view StackHeading(number: Int) {
+  <hgroup>
+    <p class="eyebrow">"Stack {number} of {round_count}"</p>
+    <h2>{words.title_of(game.exhibit.shape.form, game.exhibit.sold > 0)}</h2>
+  </hgroup>
+}
+
+view Question() {
+  var guess: Guess? = none
+
+  // A phone's keyboard would cover the stack, so there the field waits for the shutter.
+  var has_keyboard = not Window.matches_media("(pointer: coarse)")
+
+  <StackHeading number={game.day.outcomes.size + 1}/>
+  <p role="status">
+    if game.phase == :looking { "Have a good look." } else { "Time's up. Count the inside too." }
+  </p>
+  <form on.submit={if @guess is some(number) { game.make_guess(number) }}>
+    <label>
+      "How many oranges?"
+      <input
+        inputmode="numeric"
+        autocomplete="off"
+        required
+        value={edit @guess}
+        autofocus={@has_keyboard or game.phase == :guessing}
+      />
+    </label>
+    <button class="primary">"Count them"</button>
+  </form>
+}
+
+view Answer(outcome: Outcome) {
+  <StackHeading number={game.day.outcomes.size}/>
+  <dl class="figures">
+    <div><dt>"Your guess"</dt><dd>{outcome.guess}</dd></div>
+    <div><dt>"Counted"</dt><dd>{outcome.total()}</dd></div>
+  </dl>
+  <footer>
+    <p class="result" role="status">
+      <strong>{words.miss_of(outcome)}</strong> " "
+      <span class="muted">"+{outcome.points().with_noun("point", "points")}"</span>
+    </p>
+    <button class="primary" autofocus on.click={game.show_next_stack()}>"Next stack"</button>
+  </footer>
+}
