@@ -6,6 +6,8 @@
   --radius: 12px;
   --font-heading: "Iowan Old Style", "Palatino Linotype", Palatino, Georgia, "Liberation Serif", serif;
   --paper: light-dark(#fbf4e6, #1a1611);
+  --seen: light-dark(#1f7ac4, #6db9f5);
+  --hidden: light-dark(#d4600a, #ff9f33);
   --chalk: #fbf1dc;
 }
 

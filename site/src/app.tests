@@ -29,7 +29,8 @@ test "the answer is the number of oranges that were drawn" {
   drawn = tab.count(css(".orange"))
   wait(7s)
   guess(tab, drawn * 2)
-  expect figures(tab) == ["{drawn * 2}", "{drawn}"]
+  wait(10s)
+  expect figures(tab)[2..] == ["{drawn}", "{drawn * 2}"]
   expect tab.texts(css(".result")) == ["{drawn} too many +50 points"]
 }
 

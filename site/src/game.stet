@@ -1,23 +1,34 @@
 // The state of the game, and the moves that change it.
+import router
 import ./rules/day { Day, Guess, Outcome }
 import ./rules/market { MarketNumber }
 import ./rules/shape { Shape }
 import ./rules/stack { Stack }
 import ./scene/exhibit { Exhibit }
-import ./scene/timeline
+import ./scene/timeline { Pose }
 
-pub type Phase = waiting | looking | guessing | counted
+pub type Phase = waiting | looking | guessing | counting | counted
 
-pub var day = Day(random_market())
+pub var day = Day(linked_market() else random_market())
 pub var phase = Phase.waiting
 
-// The stack on the stall, and the number of seconds that it's been looked at.
+// The stack on the stall, and the number of seconds that it's been looked at or counted for.
 pub var exhibit = window_display()
 pub var seconds = 0.0
 
-pub live is_moving = @phase == :looking
+pub live is_moving = @phase is :looking | :counting
+pub live count_length = timeline.count_length(@exhibit.slices.size)
+
+pub live pose = if @phase is :counting | :counted {
+  timeline.pose_at(@seconds, @exhibit.slices.size)
+} else {
+  Pose {}
+}
 
 fn random_market() -> MarketNumber { 1 + Random.below(9999) }
+
+// An address such as "/?market=7" names the market to play.
+fn linked_market() -> MarketNumber? { MarketNumber.of(try (try router.query("market")).to_int()) }
 
 // This stands on the stall between games, and is never asked about.
 fn window_display() -> Exhibit { Exhibit(Stack(Shape { form: :square, side: 6 })) }
@@ -33,6 +44,7 @@ pub fn show_next_stack() {
 pub fn advance(elapsed: F64) {
   @seconds += elapsed
   if @phase == :looking and @seconds >= timeline.look_length { @phase = :guessing }
+  if @phase == :counting and @seconds >= @count_length { finish_count() }
 }
 
 pub fn make_guess(guess: Guess) {
@@ -44,5 +56,15 @@ pub fn make_guess(guess: Guess) {
     guess,
   }
 
-  if @day.answer(outcome) { @phase = :counted }
+  if not @day.answer(outcome) { return }
+
+  // If the guess came early, the shutter is up already.
+  @seconds = if @phase == :looking { timeline.shutter_is_up } else { 0.0 }
+  @phase = :counting
+  if Window.matches_media("(prefers-reduced-motion: reduce)") { finish_count() }
+}
+
+pub fn finish_count() {
+  @seconds = @count_length
+  @phase = :counted
 }

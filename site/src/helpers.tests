@@ -2,7 +2,7 @@
 import test_tabs { BrowserTab, css, open_blank_tab, wait }
 
 // Few frames are drawn, which makes a long game quick.
-pub fn open_game(address: Str = "/") -> BrowserTab {
+pub fn open_game(address: Str = "/?market=7") -> BrowserTab {
   tab = open_blank_tab()
   tab.set_frame_rate(5)
   tab.visit(address)
@@ -12,6 +12,12 @@ pub fn open_game(address: Str = "/") -> BrowserTab {
 pub fn guess(tab: BrowserTab, number: Int) {
   tab.type("How many oranges?", "{number}")
   tab.click("Count them")
+}
+
+// Answers the stack that's showing, and goes straight to the end of its count.
+pub fn answer(tab: BrowserTab, number: Int) {
+  guess(tab, number)
+  tab.click("Skip the count")
 }
 
 pub fn figures(tab: BrowserTab) -> List<Text> { tab.texts(css(".figures dd")) }

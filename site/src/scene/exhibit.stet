@@ -7,6 +7,7 @@ import ../rules/stack { Stack }
 import ./furniture { Furniture, in_radii }
 import ./geometry { Bounds, Point, bounds_of }
 import ./lighting { Shade }
+import ./timeline { Pose }
 
 pub type Kind = seen | hidden | gap
 
@@ -33,6 +34,19 @@ pub fn Exhibit.new(stack: Stack) -> Exhibit {
     sold: stack.gaps().size,
     furniture: furniture.furniture_for(stack.shape),
   }
+}
+
+// The number of layers above this one.
+pub fn Exhibit.depth_of(self, height: Int) -> Int { @slices.size - 1 - height }
+
+// The layers that have been counted so far, from the top down.
+pub fn Exhibit.counted_in(self, pose: Pose) -> List<Count> {
+  var counts = List<Count>()
+  for height, slice in reverse @slices {
+    if pose.is_counted(@depth_of(height)) { counts.push(slice.count) }
+  }
+
+  counts
 }
 
 fn slice_of(stack: Stack, layer: Layer) -> Slice {

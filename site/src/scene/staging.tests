@@ -1,13 +1,17 @@
 import ../rules/market
 
-test "every stack of a day stands clear of the awning and the stage's edges" {
+test "every orange stays on the stage and clear of the awning, all through a count" {
   exhibit = Exhibit(market.stack_for(each(1, 2), each(0..market.round_count)))
-  camera = camera_for(exhibit)
-  for slice in exhibit.slices {
-    for fruit in slice.fruit {
-      at = camera.locate(fruit.standing)
-      expect camera.scale < at.x < stage_width - camera.scale
-      expect 70.0 + camera.scale < at.y < stage_height - camera.scale
+  for step in 0..=20 {
+    now = timeline.count_length(exhibit.slices.size) * F64(step) / 20.0
+    scene = scene_for(exhibit, timeline.pose_at(now, exhibit.slices.size))
+    for height, slice in exhibit.slices {
+      placement = scene.berths[height].placement
+      for fruit in slice.fruit {
+        at = placement.locate(fruit.standing)
+        expect placement.scale < at.x < stage_width - placement.scale
+        expect 70.0 + placement.scale < at.y < stage_height - placement.scale
+      }
     }
   }
 }

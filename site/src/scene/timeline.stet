@@ -22,3 +22,35 @@ pub fn shutter_in_look(now: F64) -> F64 {
 pub fn look_left(now: F64) -> F64 {
   look_seconds * (1.0 - progress(now, look_starts, look_seconds))
 }
+
+// A count begins as the shutter goes up. The fruit in view is painted, from the top down, and then
+// each layer in turn is lifted and counted.
+pub const shutter_is_up = roll_seconds
+const paint_starts = 0.6
+const paint_seconds = 0.7
+const lift_starts = 1.8
+
+// `painted` and `lifted` are numbers of layers, from the top.
+pub data Pose { painted: F64 = 0.0, lifted: F64 = 0.0 }
+
+// `depth` is the number of layers above the one in question.
+pub fn Pose.is_painted(self, depth: Int) -> Bool { @painted > F64(depth) }
+pub fn Pose.is_counted(self, depth: Int) -> Bool { @lifted > F64(depth) + 0.3 }
+pub fn Pose.is_uncovered(self, depth: Int) -> Bool { @lifted > max(F64(depth) - 0.8, 0.0) }
+pub fn Pose.lift_of(self, depth: Int) -> F64 { eased(progress(@lifted, F64(depth), 1.0)) }
+
+fn eased(part: F64) -> F64 { part * part * (3.0 - 2.0 * part) }
+
+// A tall stack is counted more briskly.
+fn lift_seconds(layer_count: Int) -> F64 { 1.4 + 0.24 * F64(layer_count) }
+
+pub fn count_length(layer_count: Int) -> F64 { lift_starts + lift_seconds(layer_count) }
+
+pub fn shutter_in_count(now: F64) -> F64 { 1.0 - progress(now, 0.0, roll_seconds) }
+
+pub fn pose_at(now: F64, layer_count: Int) -> Pose {
+  Pose {
+    painted: F64(layer_count) * progress(now, paint_starts, paint_seconds),
+    lifted: F64(layer_count) * progress(now, lift_starts, lift_seconds(layer_count)),
+  }
+}

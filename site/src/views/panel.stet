@@ -2,6 +2,7 @@
 import ../game
 import ../rules/day { Guess, Outcome }
 import ../rules/market { round_count }
+import ./tally { LayerSum, Tally }
 import ./words
 
 pub view Panel() {
@@ -9,7 +10,9 @@ pub view Panel() {
     match game.phase {
       :waiting => <Welcome/>
       :looking | :guessing => <Question/>
-      :counted => if game.day.outcomes.last() is some(outcome) { <Answer outcome={outcome}/> }
+      :counting | :counted => if game.day.outcomes.last() is some(outcome) {
+        <Answer outcome={outcome}/>
+      }
     }
   </section>
 }
@@ -61,16 +64,25 @@ view Question() {
 }
 
 view Answer(outcome: Outcome) {
+  live counts = game.exhibit.counted_in(game.pose)
+
   <StackHeading number={game.day.outcomes.size}/>
   <dl class="figures">
-    <div><dt>"Your guess"</dt><dd>{outcome.guess}</dd></div>
-    <div><dt>"Counted"</dt><dd>{outcome.total()}</dd></div>
+    <Tally counts={@counts}/>
+    <div class="guess"><dt>"Your guess"</dt><dd>{outcome.guess}</dd></div>
   </dl>
+  <LayerSum counts={@counts}/>
   <footer>
     <p class="result" role="status">
-      <strong>{words.miss_of(outcome)}</strong> " "
-      <span class="muted">"+{outcome.points().with_noun("point", "points")}"</span>
+      if game.phase == :counted {
+        <strong>{words.miss_of(outcome)}</strong> " "
+        <span class="muted">"+{outcome.points().with_noun("point", "points")}"</span>
+      }
     </p>
-    <button class="primary" autofocus on.click={game.show_next_stack()}>"Next stack"</button>
+    if game.phase == :counting {
+      <button class="ghost" autofocus on.click={game.finish_count()}>"Skip the count"</button>
+    } else {
+      <button class="primary" autofocus on.click={game.show_next_stack()}>"Next stack"</button>
+    }
   </footer>
 }

@@ -2,7 +2,8 @@
 .slat { fill: #ecd0a0; stroke: #8a6540; stroke-width: 0.08; }
 .slat.far { fill: #c9a674; }
 
-.ripe { --gleam: #ffd98a; --peel: #ff9a1a; --rim: #b84605; --night: #4a0c00; }
+.coat-painted { --gleam: #d2efff; --peel: #49a7ee; --rim: #144f9c; --night: #041640; }
+.coat-ripe { --gleam: #ffd98a; --peel: #ff9a1a; --rim: #b84605; --night: #4a0c00; }
 .shade-0 { --shadow: 0%; }
 .shade-1 { --shadow: 11%; }
 .shade-2 { --shadow: 20%; }
@@ -12,3 +13,6 @@ stop:nth-child(2) { stop-color: color-mix(in oklab, var(--peel), var(--night) va
 stop:nth-child(3) { stop-color: color-mix(in oklab, var(--rim), var(--night) var(--shadow)); }
 
 .stalk { fill: #4d5a14; opacity: 0.75; }
+
+.label text { fill: var(--chalk); stroke: #12281f; stroke-width: 5; stroke-linejoin: round; paint-order: stroke; text-anchor: middle; }
+.layer-total { font: 700 25px var(--font-heading); font-variant-numeric: lining-nums; }

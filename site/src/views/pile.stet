@@ -1,43 +1,56 @@
-// Draws a stack of oranges on its stall.
-import ../scene/exhibit { Exhibit, Fruit }
+// Draws a stack of oranges on its stall, in any pose from standing to taken apart.
+import ../scene/exhibit { Exhibit, Fruit, Slice }
 import ../scene/furniture { Furniture }
 import ../scene/geometry { polygon }
 import ../scene/lighting
-import ../scene/staging
+import ../scene/staging { Berth }
+import ../scene/timeline { Pose }
 import ./stall { Counter }
 
-pub view Pile(exhibit: Exhibit) {
-  live camera = staging.camera_for(exhibit)
+type Coat = ripe | painted
+
+pub view Pile(exhibit: Exhibit, pose: Pose) {
+  live scene = staging.scene_for(exhibit, pose)
 
   <Peels/>
-  <Counter edge={staging.counter_edge(exhibit, @camera)}/>
-  <g transform={@camera.transform()}><Fittings furniture={exhibit.furniture}/></g>
+  <Counter edge={@scene.counter_edge}/>
+  <g transform={@scene.furniture.transform()}><Fittings furniture={exhibit.furniture}/></g>
   for height, slice in exhibit.slices key height {
-    <g class="layer" transform={@camera.transform()}>
-      for i, fruit in slice.fruit key i {
-        if fruit.kind != :gap { <Orange fruit={fruit}/> }
-      }
+    depth = exhibit.depth_of(height)
+    <g class="layer" transform={@scene.berths[height].placement.transform()}>
+      <Oranges
+        slice={slice}
+        is_painted={pose.is_painted(depth)}
+        is_uncovered={pose.is_uncovered(depth)}
+      />
     </g>
+  }
+  for height, slice in exhibit.slices key height {
+    if pose.is_counted(exhibit.depth_of(height)) {
+      <Label slice={slice} berth={@scene.berths[height]}/>
+    }
   }
 }
 
-// There's a gradient for each shade. Their colors are in pile.css.
+// There's a gradient for each coat in each shade. Their colors are in pile.css.
 view Peels() {
   <defs>
-    for shade in 0..=lighting.darkest {
-      <radialGradient
-        id="ripe-{shade}"
-        class="ripe shade-{shade}"
-        r="0.68"
-        cx="0.42"
-        cy="0.36"
-        fx="0.34"
-        fy="0.26"
-      >
-        <stop offset="0"/>
-        <stop offset="0.5"/>
-        <stop offset="1"/>
-      </radialGradient>
+    for coat in Coat.all {
+      for shade in 0..=lighting.darkest {
+        <radialGradient
+          id="peel-{Int(coat)}-{shade}"
+          class="coat-{coat.name} shade-{shade}"
+          r="0.68"
+          cx="0.42"
+          cy="0.36"
+          fx="0.34"
+          fy="0.26"
+        >
+          <stop offset="0"/>
+          <stop offset="0.5"/>
+          <stop offset="1"/>
+        </radialGradient>
+      }
     }
   </defs>
 }
@@ -49,10 +62,28 @@ view Fittings(furniture: Furniture) {
   }
 }
 
-view Orange(fruit: Fruit) {
+view Oranges(slice: Slice, is_painted: Bool, is_uncovered: Bool) {
+  for i, fruit in slice.fruit key i {
+    if fruit.kind != :gap {
+      <Orange
+        fruit={fruit}
+        coat={if is_painted and fruit.kind == :seen { :painted } else { :ripe }}
+        shade={if is_uncovered { 0 } else { fruit.shade }}
+      />
+    }
+  }
+}
+
+view Orange(fruit: Fruit, coat: Coat, shade: Int) {
   live at = fruit.standing
 
-  <circle class="orange" fill="url(#ripe-{fruit.shade})" cx={@at.x} cy={@at.y} r="1"/>
+  <circle
+    class="orange {coat.name}"
+    fill="url(#peel-{Int(coat)}-{shade})"
+    cx={@at.x.round_to(3)}
+    cy={@at.y.round_to(3)}
+    r="1"
+  />
   <ellipse
     class="stalk"
     cx={(@at.x + 0.58 * fruit.tilt.to_radians().sin()).round_to(3)}
@@ -60,4 +91,10 @@ view Orange(fruit: Fruit) {
     rx="0.1"
     ry="0.07"
   />
+}
+
+view Label(slice: Slice, berth: Berth) {
+  <g class="label" transform="translate({berth.label.x.round_to(1)} {berth.label.y.round_to(1)})">
+    <text class="layer-total" y="8">{slice.count.total()}</text>
+  </g>
 }

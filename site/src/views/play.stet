@@ -31,6 +31,7 @@ view Stage() {
   live shutter = match game.phase {
     :looking => timeline.shutter_in_look(game.seconds)
     :guessing => 1.0
+    :counting => timeline.shutter_in_count(game.seconds)
     else => 0.0
   }
 
@@ -39,7 +40,7 @@ view Stage() {
   <Stall
     label={if @is_guessing { "The stall, with its shutter down" } else { "Oranges: {@title}" }}
   >
-    if not @is_guessing { <Pile exhibit={game.exhibit}/> }
+    if not @is_guessing { <Pile exhibit={game.exhibit} pose={game.pose}/> }
     if game.phase == :looking { <Countdown left={timeline.look_left(game.seconds)}/> }
     if @shutter > 0.0 {
       <Shutter

@@ -1,0 +1,39 @@
+import test_tabs { BoundingBox, css, wait }
+import ../helpers { answer, figures, guess, open_game }
+
+with test_tabs
+
+// The first stack of market 7 is a square pyramid of four layers.
+test "the fruit in view is painted, and then the layers are counted from the top" {
+  tab = open_game()
+  tab.click("Show the first stack")
+  wait(7s)
+  guess(tab, 20)
+  expect tab.count(css(".orange.painted")) == 0
+
+  wait(1800ms)
+  expect tab.count(css(".orange.painted")) == 16 and tab.count(css(".orange.ripe")) == 14
+  expect figures(tab) == ["0", "0", "0", "20"]
+
+  wait(1200ms)
+  expect tab.texts(css(".layer-total")) == ["4", "1"]
+  expect figures(tab) == ["4", "1", "5", "20"]
+  expect tab.texts(css(".result")).all(text => text.is_empty())
+
+  wait(5s)
+  expect tab.texts(css(".layer-total")) == ["16", "9", "4", "1"]
+  expect tab.is_visible("By layers: 1 + 4 + 9 + 16")
+  expect figures(tab) == ["16", "14", "30", "20"]
+  expect tab.texts(css(".result")) == ["10 too few +66 points"]
+}
+
+test "the count can be skipped, and is for someone who prefers less motion" {
+  tab = open_game()
+  prefers_stillness = each(false, true)
+  tab.set_reduced_motion(prefers_stillness)
+  tab.click("Show the first stack")
+  if prefers_stillness { guess(tab, 30) } else { answer(tab, 30) }
+  expect figures(tab) == ["16", "14", "30", "30"]
+  expect tab.texts(css(".result")) == ["Exactly right! +100 points"]
+  expect tab.is_focused("Next stack")
+}
