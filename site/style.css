@@ -15,6 +15,7 @@ body { background: var(--paper); }
 
 /* The stall on the left, and a column of cards on the right. */
 .workspace { display: grid; grid-template-columns: minmax(0, 1fr) 26rem; gap: 1rem; align-items: start; }
+.stage { position: relative; }
 .sidebar { display: grid; grid-template-columns: minmax(0, 1fr); gap: 1rem; }
 
 @media (max-width: 56rem) {

@@ -5,7 +5,7 @@ import ./rules/market { MarketNumber }
 import ./rules/shape { Shape }
 import ./rules/stack { Stack }
 import ./scene/exhibit { Exhibit }
-import ./scene/timeline { Pose }
+import ./scene/timeline
 
 pub type Phase = waiting | looking | guessing | counting | counted
 
@@ -17,13 +17,10 @@ pub var exhibit = window_display()
 pub var seconds = 0.0
 
 pub live is_moving = @phase is :looking | :counting
-pub live count_length = timeline.count_length(@exhibit.slices.size)
+live count_length = timeline.count_length(@exhibit.slices.size)
 
-pub live pose = if @phase is :counting | :counted {
-  timeline.pose_at(@seconds, @exhibit.slices.size)
-} else {
-  Pose {}
-}
+// The layers that have been counted so far, from the top down.
+pub live counts = @exhibit.counted_in(timeline.pose_at(@seconds, @exhibit.slices.size))
 
 fn random_market() -> MarketNumber { 1 + Random.below(9999) }
 
@@ -51,8 +48,8 @@ pub fn make_guess(guess: Guess) {
   outcome = Outcome {
     form: @exhibit.shape.form,
     is_part_sold: @exhibit.sold > 0,
-    seen: u16(@exhibit.count.seen),
-    hidden: u16(@exhibit.count.hidden),
+    seen: @exhibit.count.seen,
+    hidden: @exhibit.count.hidden,
     guess,
   }
 

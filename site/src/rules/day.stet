@@ -4,10 +4,13 @@ import ./shape { Form }
 
 pub type Guess = Int where 1 <= it <= 9999, "Guess a whole number from 1 to 9999."
 
-// How one round went.
-pub data Outcome { form: Form, is_part_sold: Bool, seen: u16, hidden: u16, guess: Guess }
+// Every stack at the market shows some fruit and hides some.
+type Amount = Int where 1 <= it <= 9999
 
-pub fn Outcome.total(self) -> Int { Int(@seen) + @hidden }
+// How one round went.
+pub data Outcome { form: Form, is_part_sold: Bool, seen: Amount, hidden: Amount, guess: Guess }
+
+pub fn Outcome.total(self) -> Int { @seen + @hidden }
 
 // A guess earns the percentage that the smaller of it and the answer is of the larger, so half the
 // answer scores the same as double.

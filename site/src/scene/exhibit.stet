@@ -11,11 +11,13 @@ import ./timeline { Pose }
 
 pub type Kind = seen | hidden | gap
 
-// An orange, or the gap that one left.
-pub data Fruit { kind: Kind, standing: Point, tilt: F64, shade: Shade }
+// An orange, or the gap that one left. `flat` is where it is when its layer is seen from above.
+pub data Fruit { kind: Kind, standing: Point, flat: Point, stalk: Point, shade: Shade }
+
+pub fn Fruit.at(self, spread: F64) -> Point { @standing.toward(@flat, spread) }
 
 // One layer. Its fruit is in the order that it's drawn in, from the back to the front.
-pub data Slice { fruit: List<Fruit>, count: Count, standing: Bounds }
+pub data Slice { fruit: List<Fruit>, count: Count, standing: Bounds, flat: Bounds }
 
 pub data Exhibit {
   shape: Shape,
@@ -55,7 +57,11 @@ fn slice_of(stack: Stack, layer: Layer) -> Slice {
     + layer.gaps.map(place => fruit_at(stack, place, :gap))
   fruit.sort_with((a, b) => a.standing.y < b.standing.y)
   Slice {
-    standing: bounds_of(fruit.map(each => each.standing), margin: 1.0),
+    standing: bounds_of(
+      fruit.filter(each => each.kind != :gap).map(each => each.standing),
+      margin: 1.0,
+    ),
+    flat: bounds_of(fruit.map(each => each.flat), margin: 1.0),
     count: Count { seen: layer.seen.size, hidden: layer.hidden.size },
     fruit,
   }
@@ -64,6 +70,9 @@ fn slice_of(stack: Stack, layer: Layer) -> Slice {
 fn fruit_at(stack: Stack, place: Place, kind: Kind) -> Fruit {
   // Each stalk points its own way, so that the fruit doesn't look stamped out.
   tilt = F64((place.layer * 53 + place.row * place.row * 29 + place.column * 71) % 130) - 65.0
+  stalk = Point { x: tilt.to_radians().sin(), y: -tilt.to_radians().cos() }.times(0.58)
   standing = in_radii(sight.disc_at(stack.packing(), place).center)
-  Fruit { kind, standing, tilt, shade: lighting.shade_of(stack, place) }
+  center = stack.packing().center(place)
+  flat = Point { x: center.x, y: center.y }
+  Fruit { kind, standing, flat, stalk, shade: lighting.shade_of(stack, place) }
 }

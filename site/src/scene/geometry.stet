@@ -3,8 +3,14 @@
 pub data Point { x: F64, y: F64 }
 
 pub fn Point.plus(self, other: Point) -> Point { Point { x: @x + other.x, y: @y + other.y } }
-pub fn Point.minus(self, other: Point) -> Point { Point { x: @x - other.x, y: @y - other.y } }
 pub fn Point.times(self, factor: F64) -> Point { Point { x: @x * factor, y: @y * factor } }
+
+// The number that's `part` of the way from one to the other.
+pub fn blend(from: F64, to: F64, part: F64) -> F64 { from + (to - from) * part }
+
+pub fn Point.toward(self, other: Point, part: F64) -> Point {
+  Point { x: blend(@x, other.x, part), y: blend(@y, other.y, part) }
+}
 
 // The corners of an SVG polygon.
 pub fn polygon(points: [Point]) -> Text {
@@ -44,6 +50,10 @@ pub fn Bounds.corners(self) -> List<Point> {
 pub data Placement { origin: Point, scale: F64 }
 
 pub fn Placement.locate(self, point: Point) -> Point { @origin.plus(point.times(@scale)) }
+
+pub fn Placement.toward(self, other: Placement, part: F64) -> Placement {
+  Placement { origin: @origin.toward(other.origin, part), scale: blend(@scale, other.scale, part) }
+}
 
 pub fn Placement.transform(self) -> Text {
   "translate({@origin.x.round_to(2)} {@origin.y.round_to(2)}) scale({@scale.round_to(3)})"

@@ -1,7 +1,8 @@
-// Where each part of an exhibit goes on the stage, as it stands and as it's lifted apart.
-import ./exhibit { Exhibit }
-import ./geometry { Bounds, Placement, Point, bounds_of }
+// Where each part of an exhibit goes on the stage, as it stands, is lifted apart and is laid out.
+import ./exhibit { Exhibit, Slice }
+import ./geometry { Bounds, Placement, Point, blend, bounds_of }
 import ./timeline { Pose }
+import ./trays
 
 pub const stage_width = 800.0
 pub const stage_height = 640.0
@@ -20,16 +21,35 @@ pub data Scene { furniture: Placement, counter_edge: F64, berths: List<Berth> }
 pub fn scene_for(exhibit: Exhibit, pose: Pose) -> Scene {
   rises = rises_of(exhibit, pose)
   camera = camera_for(exhibit, rises)
+  flat = trays.lay_out(exhibit.slices.reversed().map(slice => slice.flat), room)
   var berths = List<Berth>()
   for height, slice in exhibit.slices {
-    placement = Placement { origin: camera.locate(rises[height]), scale: camera.scale }
-    edge = placement.locate(Point { x: slice.standing.right, y: slice.standing.center().y })
-    berths.push(Berth { placement, label: Point { x: min(edge.x + 36.0, room.right), y: edge.y } })
+    aloft =
+      berth_aloft(slice, Placement { origin: camera.locate(rises[height]), scale: camera.scale })
+    laid = berth_on_tray(slice, flat[exhibit.depth_of(height)])
+    berths.push(Berth {
+      placement: aloft.placement.toward(laid.placement, pose.spread),
+      label: aloft.label.toward(laid.label, pose.spread),
+    })
   }
 
-  // The counter's far edge is a little way behind the mat.
-  behind = Point { x: 0.0, y: bounds_of(exhibit.furniture.mat).top - 0.8 }
-  Scene { furniture: camera, counter_edge: camera.locate(behind).y, berths }
+  // The counter's far edge is a little way behind the mat. It sinks away as the layers spread out.
+  behind = camera.locate(Point { x: 0.0, y: bounds_of(exhibit.furniture.mat).top - 0.8 })
+  Scene {
+    furniture: camera,
+    counter_edge: blend(behind.y, stage_height + 2.0, pose.spread),
+    berths,
+  }
+}
+
+fn berth_aloft(slice: Slice, placement: Placement) -> Berth {
+  edge = placement.locate(Point { x: slice.standing.right, y: slice.standing.center().y })
+  Berth { placement, label: Point { x: min(edge.x + 36.0, room.right), y: edge.y } }
+}
+
+fn berth_on_tray(slice: Slice, placement: Placement) -> Berth {
+  edge = placement.locate(Point { x: slice.flat.center().x, y: slice.flat.bottom })
+  Berth { placement, label: Point { x: edge.x, y: edge.y + 16.0 } }
 }
 
 // How far each layer has moved. It carries those above it, and rises further off a broad layer.

@@ -4,14 +4,33 @@ test "every orange stays on the stage and clear of the awning, all through a cou
   exhibit = Exhibit(market.stack_for(each(1, 2), each(0..market.round_count)))
   for step in 0..=20 {
     now = timeline.count_length(exhibit.slices.size) * F64(step) / 20.0
-    scene = scene_for(exhibit, timeline.pose_at(now, exhibit.slices.size))
+    pose = timeline.pose_at(now, exhibit.slices.size)
+    scene = scene_for(exhibit, pose)
     for height, slice in exhibit.slices {
       placement = scene.berths[height].placement
       for fruit in slice.fruit {
-        at = placement.locate(fruit.standing)
+        // A gap's ring only fades in as the layers spread.
+        if fruit.kind == :gap and pose.spread < 1.0 { continue }
+        at = placement.locate(fruit.at(pose.spread))
         expect placement.scale < at.x < stage_width - placement.scale
         expect 70.0 + placement.scale < at.y < stage_height - placement.scale
       }
     }
+  }
+}
+
+test "once the layers are laid out, no orange covers another" {
+  exhibit = Exhibit(market.stack_for(3, each(0..market.round_count)))
+  scene = scene_for(exhibit, timeline.pose_by_percent(100, exhibit.slices.size))
+  var centers = List<Point>()
+  for height, slice in exhibit.slices {
+    centers.extend(slice.fruit.map(fruit => scene.berths[height].placement.locate(fruit.at(1.0))))
+  }
+
+  diameter = 2.0 * scene.berths[0].placement.scale
+  for i, center in centers {
+    expect centers[..i].all(
+      other => (other.x - center.x).hypot(other.y - center.y) > diameter - 0.01
+    )
   }
 }

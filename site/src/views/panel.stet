@@ -64,14 +64,12 @@ view Question() {
 }
 
 view Answer(outcome: Outcome) {
-  live counts = game.exhibit.counted_in(game.pose)
-
   <StackHeading number={game.day.outcomes.size}/>
   <dl class="figures">
-    <Tally counts={@counts}/>
+    <Tally counts={game.counts}/>
     <div class="guess"><dt>"Your guess"</dt><dd>{outcome.guess}</dd></div>
   </dl>
-  <LayerSum counts={@counts}/>
+  <LayerSum counts={game.counts}/>
   <footer>
     <p class="result" role="status">
       if game.phase == :counted {

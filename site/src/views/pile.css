@@ -12,7 +12,9 @@ stop:nth-child(1) { stop-color: color-mix(in oklab, var(--gleam), var(--rim) cal
 stop:nth-child(2) { stop-color: color-mix(in oklab, var(--peel), var(--night) var(--shadow)); }
 stop:nth-child(3) { stop-color: color-mix(in oklab, var(--rim), var(--night) var(--shadow)); }
 
-.stalk { fill: #4d5a14; opacity: 0.75; }
+.stalk { fill: #6b7018; }
+.gap { fill: none; stroke: #6f9483; stroke-width: 0.13; }
 
 .label text { fill: var(--chalk); stroke: #12281f; stroke-width: 5; stroke-linejoin: round; paint-order: stroke; text-anchor: middle; }
 .layer-total { font: 700 25px var(--font-heading); font-variant-numeric: lining-nums; }
+.label .working { fill: #b9cfc2; stroke: none; font-size: 15px; }

@@ -1,11 +1,12 @@
 // Draws a stack of oranges on its stall, in any pose from standing to taken apart.
-import ../scene/exhibit { Exhibit, Fruit, Slice }
+import ../scene/exhibit { Exhibit, Slice }
 import ../scene/furniture { Furniture }
-import ../scene/geometry { polygon }
+import ../scene/geometry { Point, polygon }
 import ../scene/lighting
-import ../scene/staging { Berth }
+import ../scene/staging
 import ../scene/timeline { Pose }
 import ./stall { Counter }
+import ./words
 
 type Coat = ripe | painted
 
@@ -14,7 +15,9 @@ pub view Pile(exhibit: Exhibit, pose: Pose) {
 
   <Peels/>
   <Counter edge={@scene.counter_edge}/>
-  <g transform={@scene.furniture.transform()}><Fittings furniture={exhibit.furniture}/></g>
+  <g transform={@scene.furniture.transform()} opacity={max(1.0 - 4.0 * pose.spread, 0.0)}>
+    <Fittings furniture={exhibit.furniture}/>
+  </g>
   for height, slice in exhibit.slices key height {
     depth = exhibit.depth_of(height)
     <g class="layer" transform={@scene.berths[height].placement.transform()}>
@@ -22,12 +25,18 @@ pub view Pile(exhibit: Exhibit, pose: Pose) {
         slice={slice}
         is_painted={pose.is_painted(depth)}
         is_uncovered={pose.is_uncovered(depth)}
+        spread={pose.spread}
       />
     </g>
   }
   for height, slice in exhibit.slices key height {
     if pose.is_counted(exhibit.depth_of(height)) {
-      <Label slice={slice} berth={@scene.berths[height]}/>
+      <Label
+        total={slice.count.total()}
+        working={words.working_of(exhibit.shape, height, slice.count.total())}
+        at={@scene.berths[height].label}
+        spread={pose.spread}
+      />
     }
   }
 }
@@ -62,39 +71,47 @@ view Fittings(furniture: Furniture) {
   }
 }
 
-view Oranges(slice: Slice, is_painted: Bool, is_uncovered: Bool) {
+view Oranges(slice: Slice, is_painted: Bool, is_uncovered: Bool, spread: F64) {
   for i, fruit in slice.fruit key i {
+    at = fruit.at(spread)
     if fruit.kind != :gap {
       <Orange
-        fruit={fruit}
+        at={at}
+        stalk={fruit.stalk}
         coat={if is_painted and fruit.kind == :seen { :painted } else { :ripe }}
         shade={if is_uncovered { 0 } else { fruit.shade }}
+      />
+    } else if spread > 0.0 {
+      <circle
+        class="gap"
+        cx={at.x.round_to(3)}
+        cy={at.y.round_to(3)}
+        r="0.8"
+        stroke-opacity={spread}
       />
     }
   }
 }
 
-view Orange(fruit: Fruit, coat: Coat, shade: Int) {
-  live at = fruit.standing
-
+view Orange(at: Point, stalk: Point, coat: Coat, shade: Int) {
   <circle
     class="orange {coat.name}"
     fill="url(#peel-{Int(coat)}-{shade})"
-    cx={@at.x.round_to(3)}
-    cy={@at.y.round_to(3)}
+    cx={at.x.round_to(3)}
+    cy={at.y.round_to(3)}
     r="1"
   />
-  <ellipse
+  <circle
     class="stalk"
-    cx={(@at.x + 0.58 * fruit.tilt.to_radians().sin()).round_to(3)}
-    cy={(@at.y - 0.58 * fruit.tilt.to_radians().cos()).round_to(3)}
-    rx="0.1"
-    ry="0.07"
+    cx={(at.x + stalk.x).round_to(3)}
+    cy={(at.y + stalk.y).round_to(3)}
+    r="0.08"
   />
 }
 
-view Label(slice: Slice, berth: Berth) {
-  <g class="label" transform="translate({berth.label.x.round_to(1)} {berth.label.y.round_to(1)})">
-    <text class="layer-total" y="8">{slice.count.total()}</text>
+view Label(total: Int, working: Str, at: Point, spread: F64) {
+  <g class="label" transform="translate({at.x.round_to(1)} {at.y.round_to(1)})">
+    <text class="layer-total" y="8">{total}</text>
+    if spread > 0.8 { <text class="working" y="27">{working}</text> }
   </g>
 }

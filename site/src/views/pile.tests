@@ -37,3 +37,19 @@ test "the count can be skipped, and is for someone who prefers less motion" {
   expect tab.texts(css(".result")) == ["Exactly right! +100 points"]
   expect tab.is_focused("Next stack")
 }
+
+test "the slider puts the stack back together, and the next count ends laid out again" {
+  tab = open_game()
+  tab.click("Show the first stack")
+  answer(tab, 30)
+  expect tab.texts(css(".working")) == ["4 × 4", "3 × 3", "2 × 2", "1 × 1"]
+
+  tab.type("Take the stack apart", "0")
+  expect tab.count(css(".label")) == 0 and tab.count(css(".orange.ripe")) == 30
+  expect figures(tab) == ["16", "14", "30", "30"]
+
+  tab.click("Next stack")
+  expect not tab.is_visible("Take the stack apart") and tab.count(css(".orange.painted")) == 0
+  answer(tab, 84)
+  expect tab.texts(css(".layer-total")) == ["28", "21", "15", "10", "6", "3", "1"]
+}

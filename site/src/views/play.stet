@@ -1,8 +1,9 @@
 // The game's screen: the stall, and the panel beside it.
 import ../game
-import ../scene/timeline
+import ../scene/timeline { Pose }
 import ./panel { Panel }
 import ./pile { Pile }
+import ./scrubber { Scrubber }
 import ./stall { Countdown, Shutter, Stall }
 import ./words
 
@@ -21,13 +22,22 @@ pub view Play() {
   }
 
   <div class="workspace">
-    <Stage/>
+    <Stage key={game.day.outcomes.size}/>
     <div class="sidebar"><Panel/></div>
   </div>
 }
 
 view Stage() {
+  // Once a stack has been counted, the player can wind its count back and forth.
+  var percent_apart = 100
+
   live title = words.title_of(game.exhibit.shape.form, game.exhibit.sold > 0)
+  live pose = match game.phase {
+    :counting => timeline.pose_at(game.seconds, game.exhibit.slices.size)
+    :counted => timeline.pose_by_percent(@percent_apart, game.exhibit.slices.size)
+    else => Pose {}
+  }
+
   live shutter = match game.phase {
     :looking => timeline.shutter_in_look(game.seconds)
     :guessing => 1.0
@@ -35,18 +45,15 @@ view Stage() {
     else => 0.0
   }
 
-  live is_guessing = game.phase == :guessing
+  live is_shut = game.phase == :guessing
+  live sign = if game.phase == :looking and game.seconds < 1.0 { "Ready?" } else { "How many?" }
 
-  <Stall
-    label={if @is_guessing { "The stall, with its shutter down" } else { "Oranges: {@title}" }}
-  >
-    if not @is_guessing { <Pile exhibit={game.exhibit} pose={game.pose}/> }
-    if game.phase == :looking { <Countdown left={timeline.look_left(game.seconds)}/> }
-    if @shutter > 0.0 {
-      <Shutter
-        closed={@shutter}
-        sign={if game.phase == :looking and game.seconds < 1.0 { "Ready?" } else { "How many?" }}
-      />
-    }
-  </Stall>
+  <div class="stage">
+    <Stall label={if @is_shut { "The stall, with its shutter down" } else { "Oranges: {@title}" }}>
+      if not @is_shut { <Pile exhibit={game.exhibit} pose={@pose}/> }
+      if game.phase == :looking { <Countdown left={timeline.look_left(game.seconds)}/> }
+      if @shutter > 0.0 { <Shutter closed={@shutter} sign={@sign}/> }
+    </Stall>
+    if game.phase == :counted { <Scrubber percent={edit @percent_apart}/> }
+  </div>
 }
