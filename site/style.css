@@ -28,3 +28,8 @@ body { background: var(--paper); }
 .figures { display: flex; justify-content: space-between; gap: 0.75rem; margin: 0; }
 .figures dt { color: var(--muted-foreground); font-size: 0.8rem; white-space: nowrap; }
 .figures dd { margin: 0; font: 700 2.1rem/1.1 var(--font-heading); font-variant-numeric: lining-nums tabular-nums; }
+
+.chart-card { display: grid; gap: 0.4rem; }
+.chart-card header { display: flex; align-items: center; justify-content: space-between; gap: 0.5rem; margin: 0; }
+.chart-card h2 { margin: 0; font: 700 1.25rem/1.2 var(--font-heading); }
+.chart-card p { margin: 0; font-size: 0.85rem; }

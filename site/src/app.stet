@@ -1,3 +1,4 @@
+import widgets/tooltips
 import ./views/play { Play }
 
 view Page() {
@@ -7,5 +8,6 @@ view Page() {
       <h1>"Count the Hidden Oranges"</h1>
     </header>
     <main><Play/></main>
+    <tooltips.Tooltips/>
   </div>
 }

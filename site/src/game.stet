@@ -22,6 +22,9 @@ live count_length = timeline.count_length(@exhibit.slices.size)
 // The layers that have been counted so far, from the top down.
 pub live counts = @exhibit.counted_in(timeline.pose_at(@seconds, @exhibit.slices.size))
 
+// A round's outcome is kept off the chart until its count has ended.
+pub live revealed = @day.outcomes[..@day.outcomes.size - if @phase == :counting { 1 } else { 0 }]
+
 fn random_market() -> MarketNumber { 1 + Random.below(9999) }
 
 // An address such as "/?market=7" names the market to play.

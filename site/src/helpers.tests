@@ -20,4 +20,12 @@ pub fn answer(tab: BrowserTab, number: Int) {
   tab.click("Skip the count")
 }
 
+// Plays from the start of a day, with these guesses.
+pub fn play(tab: BrowserTab, guesses: [Int]) {
+  for round, number in guesses {
+    tab.click(if round == 0 { "Show the first stack" } else { "Next stack" })
+    answer(tab, number)
+  }
+}
+
 pub fn figures(tab: BrowserTab) -> List<Text> { tab.texts(css(".figures dd")) }

@@ -3,6 +3,7 @@ import ../game
 import ../scene/timeline { Pose }
 import ./panel { Panel }
 import ./pile { Pile }
+import ./progress { Progress }
 import ./scrubber { Scrubber }
 import ./stall { Countdown, Shutter, Stall }
 import ./words
@@ -23,7 +24,7 @@ pub view Play() {
 
   <div class="workspace">
     <Stage key={game.day.outcomes.size}/>
-    <div class="sidebar"><Panel/></div>
+    <div class="sidebar"><Panel/><Progress outcomes={game.revealed}/></div>
   </div>
 }
 

@@ -1,5 +1,6 @@
 // The grocer's sentences.
 import ../rules/day { Outcome }
+import ../rules/habit { Habit, Reading }
 import ../rules/shape { Form, Shape }
 
 pub fn title_of(form: Form, is_part_sold: Bool) -> Text {
@@ -34,4 +35,39 @@ table staircase(rows: Int) -> Text {
   2    => "1 + 2"
   3    => "1 + 2 + 3"
   else => "1 + … + {rows}"
+}
+
+pub table verdict_of(habit: Habit) -> Str {
+  :skin      => "You count the skin"
+  :outgrown  => "The inside outgrows you"
+  :short     => "You sell the inside short"
+  :whole     => "You see right through them"
+  :scattered => "Some high, some low"
+  :over      => "You imagine extra fruit"
+}
+
+pub fn evidence_of(reading: Reading) -> Text {
+  if reading.habit == :outgrown {
+    "You allow for {reading.small}% of the hidden fruit in the smaller stacks, but {share(reading.large)} of it in the larger ones."
+  } else {
+    "Your typical guess allows for {share(reading.overall)} of the hidden fruit. {advice_for(reading.habit)}"
+  }
+}
+
+fn share(percent: Int) -> Text {
+  if percent <= 0 { "none" } else { "{percent}%" }
+}
+
+table advice_for(habit: Habit) -> Str {
+  :skin or :outgrown or :short => "A pyramid twice as tall holds about seven times as much."
+  :whole                       => "The grocer would hire you."
+  :scattered                   => "Your misses cancel out, but they're wide."
+  :over                        => "A pyramid fills only about a third of its box."
+}
+
+// What a screen reader says in place of the chart.
+pub fn chart_in_words(outcomes: [Outcome]) -> Text {
+  if outcomes.is_empty() { return "An empty chart" }
+  rounds = outcomes.map(it => "{it.guess} for {it.total()}, with {it.seen} in view")
+  "You guessed {rounds.join("; ")}"
 }

@@ -1,0 +1,39 @@
+// The running chart of the day's guesses, and what it says about the player.
+import ../rules/count { Count }
+import ../rules/day { Outcome }
+import ../rules/habit
+import ../rules/market { round_count }
+import ./chart { Chart }
+import ./words
+
+pub view Progress(outcomes: [Outcome]) {
+  live reading = habit.reading_of(outcomes)
+
+  <section class="card chart-card" aria-label="Your guesses so far">
+    <header>
+      <h2 class="verdict">
+        if @reading is some(found) {
+          {words.verdict_of(found.habit)}
+        } else {
+          "Do you count just the skin?"
+        }
+      </h2>
+      <span class="badge score">
+        {outcomes.sum(it => it.points()).with_noun("point", "points")}
+      </span>
+    </header>
+    <p class="evidence muted">
+      if @reading is some(found) {
+        {words.evidence_of(found)}
+      } else {
+        "After {habit.rounds_needed} stacks, this chart will tell. A guess at the top of its bar is exact."
+      }
+    </p>
+    <Chart
+      label={words.chart_in_words(outcomes)}
+      names={List.filled_by(round_count, round => round + 1)}
+      bars={outcomes.map(it => Count { seen: it.seen, hidden: it.hidden })}
+      guesses={outcomes.map(it => it.guess)}
+    />
+  </section>
+}

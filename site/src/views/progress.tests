@@ -1,0 +1,66 @@
+import test_tabs { BrowserTab, css, role, wait }
+import ../helpers { answer, guess, open_game, play }
+
+with test_tabs
+
+fn number_in(tab: BrowserTab, selector: Str, name: Str) -> F64 {
+  (tab.attribute(css(selector), name) else "").to_float() else panic("{name} isn't a number")
+}
+
+// Market 7 begins with stacks of 16 + 14, 49 + 35, 45 + 70 and 100 + 120 oranges.
+test "the bars and the dots stand at the heights of the counts and the guesses" {
+  tab = open_game()
+  play(tab, [20, 95])
+  expect tab.texts(css(".level")) == ["0", "20", "40", "60", "80", "100"]
+
+  // The axis starts at y = 170, and an orange is 1.6 high.
+  expect number_in(tab, ".bar:nth-of-type(2) .seen", "y") == 91.6
+  expect number_in(tab, ".bar:nth-of-type(2) .seen", "height") == 78.4
+  expect number_in(tab, ".bar:nth-of-type(2) .inside", "y") == 35.6
+  expect number_in(tab, ".bar:nth-of-type(2) .inside", "height") == 56.0
+  expect number_in(tab, ".guesses circle:nth-of-type(1)", "cy") == 138.0
+  expect number_in(tab, ".guesses circle:nth-of-type(2)", "cy") == 18.0
+  expect tab.attribute(css(".guesses polyline"), "points") == "51.2,138 85.6,18"
+  expect tab.name_of(css(".chart"))
+    == "You guessed 20 for 30, with 16 in view; 95 for 84, with 49 in view"
+  expect tab.texts(css(".score")) == ["154 points"]
+
+  tab.hover(css(".bar:nth-of-type(2)"))
+  wait(1s)
+  expect tab.texts(role(:tooltip)) == ["49 in view + 35 hidden = 84. You said 95."]
+}
+
+test "the chart doesn't give the answer away while the stack is being counted" {
+  tab = open_game()
+  tab.click("Show the first stack")
+  guess(tab, 30)
+  expect tab.count(css(".bar")) == 0 and tab.texts(css(".score")) == ["0 points"]
+  wait(10s)
+  expect tab.count(css(".bar")) == 1 and tab.texts(css(".score")) == ["100 points"]
+}
+
+test "a wild guess is marked as off the scale" {
+  tab = open_game()
+  play(tab, [9999])
+  expect tab.count(css(".off-scale")) == 1 and tab.count(css(".guesses circle")) == 0
+  expect tab.texts(css(".level")).last() == "60"
+}
+
+test "the verdict comes with the third stack" {
+  tab = open_game()
+  play(tab, [15, 45])
+  expect tab.texts(css(".verdict")) == ["Do you count just the skin?"]
+  tab.click("Next stack")
+  answer(tab, 50)
+  expect tab.texts(css(".verdict")) == ["You count the skin"]
+  expect tab.has_text(css(".evidence"), "allows for none of the hidden fruit")
+}
+
+test "a player who falls behind the larger stacks is told by how much" {
+  tab = open_game()
+  play(tab, [30, 84, 80, 136])
+  expect tab.texts(css(".verdict")) == ["The inside outgrows you"]
+  expect tab.texts(css(".evidence")) == [
+    "You allow for 100% of the hidden fruit in the smaller stacks, but 40% of it in the larger ones.",
+  ]
+}
