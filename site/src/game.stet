@@ -1,5 +1,6 @@
 // The state of the game, and the moves that change it.
-import router
+import json { Json }
+import storage
 import ./rules/day { Day, Guess, Outcome }
 import ./rules/market { MarketNumber }
 import ./rules/shape { Shape }
@@ -7,16 +8,43 @@ import ./rules/stack { Stack }
 import ./scene/exhibit { Exhibit }
 import ./scene/timeline
 
+// `best` is the most points that a whole day has earned.
+data Saved { day: Day, best: Int = 0 }
+Saved is Json
+
+// This is the market for someone who has nothing saved.
+var first_market = random_market()
+
+// If another tab makes a move, this one drops what it was showing and follows.
+live saved =
+  storage.slot("day", Saved { day: Day(@first_market) }, on.outside_change: @step = :waiting)
+
+pub live day = @saved.value.day
+pub live best = @saved.value.best
+
 pub type Phase = waiting | looking | guessing | counting | counted
 
-pub var day = Day(linked_market() else random_market())
-pub var phase = Phase.waiting
-
-// The stack on the stall, and the number of seconds that it's been looked at or counted for.
-pub var exhibit = window_display()
+// What this tab is doing, and for how many seconds it's been looking or counting.
+var step = Phase.waiting
 pub var seconds = 0.0
 
+// A look that was cut short by a reload is used up all the same.
+pub live phase = if @step == :waiting and @day.has_looked { Phase.guessing } else { @step }
 pub live is_moving = @phase is :looking | :counting
+
+// The market and the round of the stack on the stall.
+live shown = match @phase {
+  :waiting => none
+  :looking | :guessing => some((@day.market, @day.outcomes.size))
+  :counting | :counted => some((@day.market, @day.outcomes.size - 1))
+}
+
+// Between rounds there's a stack for show, which is never asked about.
+pub live exhibit = Exhibit(match @shown {
+  some((number, round)) => market.stack_for(number, round)
+  none => Stack(Shape { form: :square, side: 6 })
+})
+
 live count_length = timeline.count_length(@exhibit.slices.size)
 
 // The layers that have been counted so far, from the top down.
@@ -27,23 +55,26 @@ pub live revealed = @day.outcomes[..@day.outcomes.size - if @phase == :counting 
 
 fn random_market() -> MarketNumber { 1 + Random.below(9999) }
 
-// An address such as "/?market=7" names the market to play.
-fn linked_market() -> MarketNumber? { MarketNumber.of(try (try router.query("market")).to_int()) }
+pub fn begin_day(number: MarketNumber) {
+  @step = :waiting
+  @saved.change(it => it.day = Day(number))
+}
 
-// This stands on the stall between games, and is never asked about.
-fn window_display() -> Exhibit { Exhibit(Stack(Shape { form: :square, side: 6 })) }
+pub fn begin_new_day() {
+  var number = random_market()
+  while number == @day.market { number = random_market() }
+  begin_day(number)
+}
 
-pub fn show_next_stack() {
-  round = @day.round() else return
-  if not @day.look() { return }
-  @exhibit = Exhibit(market.stack_for(@day.market, round))
-  @phase = :looking
+// Shows the next stack, or the day's results if there isn't one.
+pub fn go_on() {
+  @step = if @saved.change(it => it.day.look()) { :looking } else { :waiting }
   @seconds = 0.0
 }
 
 pub fn advance(elapsed: F64) {
   @seconds += elapsed
-  if @phase == :looking and @seconds >= timeline.look_length { @phase = :guessing }
+  if @phase == :looking and @seconds >= timeline.look_length { @step = :guessing }
   if @phase == :counting and @seconds >= @count_length { finish_count() }
 }
 
@@ -56,15 +87,24 @@ pub fn make_guess(guess: Guess) {
     guess,
   }
 
-  if not @day.answer(outcome) { return }
-
   // If the guess came early, the shutter is up already.
   @seconds = if @phase == :looking { timeline.shutter_is_up } else { 0.0 }
-  @phase = :counting
-  if Window.matches_media("(prefers-reduced-motion: reduce)") { finish_count() }
+
+  known = @day
+  @step = if @saved.change(it => it.record(known, outcome)) { :counting } else { :waiting }
+  if @step == :counting and Window.matches_media("(prefers-reduced-motion: reduce)") {
+    finish_count()
+  }
+}
+
+// A guess is refused if another tab has moved on from the day that it was made in.
+fn Saved.record(edit self, known: Day, outcome: Outcome) -> Bool {
+  if @day != known or not @day.answer(outcome) { return false }
+  if @day.round() is none { @best = max(@best, @day.points()) }
+  true
 }
 
 pub fn finish_count() {
   @seconds = @count_length
-  @phase = :counted
+  @step = :counted
 }

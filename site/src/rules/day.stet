@@ -1,4 +1,5 @@
 // The player's way through a market: one look at each stack, and then one guess.
+import json { Json }
 import ./market { MarketNumber, Round, round_count }
 import ./shape { Form }
 
@@ -9,6 +10,7 @@ type Amount = Int where 1 <= it <= 9999
 
 // How one round went.
 pub data Outcome { form: Form, is_part_sold: Bool, seen: Amount, hidden: Amount, guess: Guess }
+pub Outcome is Json
 
 pub fn Outcome.total(self) -> Int { @seen + @hidden }
 
@@ -35,6 +37,8 @@ pub type Day {
 }
   claim @outcomes.size <= round_count
   claim if @has_looked { @outcomes.size < round_count }
+
+pub Day is Json
 
 pub fn Day.new(market: MarketNumber) -> Day { Day { market, outcomes: [], has_looked: false } }
 

@@ -1,4 +1,5 @@
 // The shapes that the grocer builds, before any fruit is sold.
+import json { Json }
 import ./place { Packing, Place }
 
 // Each layer's side is `taper` oranges shorter than the one below. A free-standing stack loses half
@@ -11,6 +12,8 @@ pub table Form | title: Str           | packing: Packing | taper: Int | has_tria
   steps        | "Corner steps"       | :square          | 2          | false
   wedge        | "Corner wedge"       | :square          | 2          | true
 }
+
+pub Form is Json
 
 pub fn Form.is_in_corner(self) -> Bool { self is :steps | :wedge }
 

@@ -8,8 +8,8 @@ import ./words
 pub view Panel() {
   <section class="card panel" aria-label="Your turn" tabindex="-1">
     match game.phase {
-      :waiting => <Welcome/>
-      :looking | :guessing => <Question/>
+      :waiting => if game.day.outcomes.is_empty() { <Welcome/> } else { <WelcomeBack/> }
+      :looking | :guessing => <Question key={(game.day.market, game.day.outcomes.size)}/>
       :counting | :counted => if game.day.outcomes.last() is some(outcome) {
         <Answer outcome={outcome}/>
       }
@@ -26,8 +26,14 @@ view Welcome() {
   <p class="muted">
     "No tricks: every stack is solid, and any fruit that's been sold leaves a gap you can see."
   </p>
-  <button class="primary" autofocus on.click={game.show_next_stack()}>
-    "Show the first stack"
+  <button class="primary" autofocus on.click={game.go_on()}>"Show the first stack"</button>
+}
+
+view WelcomeBack() {
+  <h2>"Welcome back"</h2>
+  <p>"You've guessed at {game.day.outcomes.size} of the grocer's {round_count} stacks."</p>
+  <button class="primary" autofocus on.click={game.go_on()}>
+    "Show stack {game.day.outcomes.size + 1}"
   </button>
 }
 
@@ -80,7 +86,7 @@ view Answer(outcome: Outcome) {
     if game.phase == :counting {
       <button class="ghost" autofocus on.click={game.finish_count()}>"Skip the count"</button>
     } else {
-      <button class="primary" autofocus on.click={game.show_next_stack()}>"Next stack"</button>
+      <button class="primary" autofocus on.click={game.go_on()}>"Next stack"</button>
     }
   </footer>
 }

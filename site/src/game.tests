@@ -1,0 +1,96 @@
+import test_tabs { css, role, wait }
+import ./helpers { answer, figures, guess, open_game, play }
+
+with test_tabs
+
+test "a reload keeps the day's guesses, and goes on with the next stack" {
+  tab = open_game()
+  play(tab, [30, 42])
+  tab.reload()
+  expect tab.count(css(".bar")) == 2 and tab.texts(css(".score")) == ["150 points"]
+  tab.click("Show stack 3")
+  answer(tab, 100)
+  expect figures(tab) == ["45", "70", "115", "100"]
+}
+
+test "a reload doesn't give a second look" {
+  tab = open_game()
+  tab.click("Show the first stack")
+  wait(2s)
+  tab.reload()
+  expect tab.count(css(".orange")) == 0 and tab.is_visible("How many?")
+  answer(tab, 25)
+  expect figures(tab) == ["16", "14", "30", "25"]
+}
+
+test "a reload during the count doesn't give a second guess" {
+  tab = open_game()
+  tab.click("Show the first stack")
+  guess(tab, 15)
+  tab.reload()
+  expect tab.texts(css(".score")) == ["50 points"] and tab.is_visible("Show stack 2")
+}
+
+test "two tabs share one day, and a guess that's half typed in one isn't used for another stack" {
+  (first, second) = (open_game(), open_game("/"))
+  first.click("Show the first stack")
+  second.type("How many oranges?", "29")
+  answer(first, 15)
+  expect second.is_visible("Show stack 2")
+
+  first.click("Next stack")
+  expect second.is_visible("Stack 2 of 10") and second.value("How many oranges?") == ""
+  answer(second, 84)
+  expect first.is_visible("Show stack 3") and first.count(css(".countdown")) == 0
+  expect first.texts(css(".score")) == ["150 points"]
+}
+
+test "the game goes on when nothing can be saved" {
+  tab = open_game()
+  tab.set_storage_full(true)
+  play(tab, [30, 84])
+  expect tab.texts(css(".score")) == ["200 points"]
+}
+
+test "a saved day that makes no sense is ignored" {
+  tab = open_game("/")
+  tab.store(:local, "day", each("oranges", `{"day":{"market":0,"outcomes":[],"has_looked":true}}`))
+  tab.reload()
+  expect tab.is_visible("Show the first stack")
+}
+
+test "a new market asks before it throws away a day that's under way" {
+  tab = open_game()
+  play(tab, [30])
+  tab.click("New market")
+  tab.click("Stay")
+  expect tab.is_visible("Market 7") and tab.count(css(".bar")) == 1
+
+  tab.click("New market")
+  tab.click("Leave this market")
+  tab.reload()
+  expect not tab.is_visible("Market 7") and tab.count(css(".bar")) == 0
+  expect tab.is_visible("Show the first stack")
+}
+
+test "a link to another market asks too, and a link to this one or to none changes nothing" {
+  tab = open_game()
+  play(tab, [30])
+  tab.visit(each("/?market=7", "/?market=0", "/?market=pears"))
+  expect tab.count(role(:dialog)) == 0 and tab.is_visible("Show stack 2")
+
+  tab.visit("/?market=8")
+  expect tab.is_visible("Play market 8?")
+  tab.click("Leave this market")
+  expect tab.is_visible("Market 8") and tab.is_visible("Show the first stack")
+}
+
+test "a tab that's counting follows another to a new market" {
+  (first, second) = (open_game(), open_game("/"))
+  first.click("Show the first stack")
+  guess(first, 30)
+  second.click("New market")
+  second.click("Leave this market")
+  wait(1s)
+  expect first.is_visible("Show the first stack") and first.count(css(".bar")) == 0
+}
