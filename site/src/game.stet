@@ -30,6 +30,7 @@ pub var seconds = 0.0
 
 // A look that was cut short by a reload is used up all the same.
 pub live phase = if @step == :waiting and @day.has_looked { Phase.guessing } else { @step }
+pub live is_closed = @phase == :waiting and @day.round() is none
 pub live is_moving = @phase is :looking | :counting
 
 // The market and the round of the stack on the stall.

@@ -1,7 +1,9 @@
 // A link such as "/?market=7" invites someone to play the same ten stacks as whoever sent it.
+import browser
 import router
 import widgets/dialog
 import ./game
+import ./rules/day { Day }
 import ./rules/market { MarketNumber }
 
 fn linked_market() -> MarketNumber? { MarketNumber.of(try (try router.query("market")).to_int()) }
@@ -26,4 +28,9 @@ pub fn may_leave_for(question: Str) -> Bool {
     accept: "Leave this market",
     decline: "Stay",
   )
+}
+
+pub fn challenge_for(day: Day) -> Text {
+  link = "{window.origin}/?market={day.market}"
+  "I scored {day.points()} at Count the Hidden Oranges. Can you beat it? {link}"
 }

@@ -2,12 +2,14 @@
 import ../game
 import ../rules/day { Guess, Outcome }
 import ../rules/market { round_count }
+import ./closing { Closing }
 import ./tally { LayerSum, Tally }
 import ./words
 
 pub view Panel() {
   <section class="card panel" aria-label="Your turn" tabindex="-1">
     match game.phase {
+      :waiting if game.is_closed => <Closing/>
       :waiting => if game.day.outcomes.is_empty() { <Welcome/> } else { <WelcomeBack/> }
       :looking | :guessing => <Question key={(game.day.market, game.day.outcomes.size)}/>
       :counting | :counted => if game.day.outcomes.last() is some(outcome) {
@@ -86,7 +88,9 @@ view Answer(outcome: Outcome) {
     if game.phase == :counting {
       <button class="ghost" autofocus on.click={game.finish_count()}>"Skip the count"</button>
     } else {
-      <button class="primary" autofocus on.click={game.go_on()}>"Next stack"</button>
+      <button class="primary" autofocus on.click={game.go_on()}>
+        if game.day.round() is none { "See your day" } else { "Next stack" }
+      </button>
     }
   </footer>
 }

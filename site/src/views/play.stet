@@ -1,6 +1,7 @@
 // The game's screen: the stall, and the panel beside it.
 import ../game
 import ../scene/timeline { Pose }
+import ./closing { Receipt }
 import ./panel { Panel }
 import ./pile { Pile }
 import ./progress { Progress }
@@ -23,7 +24,11 @@ pub view Play() {
   }
 
   <div class="workspace">
-    <Stage key={game.day.outcomes.size}/>
+    if game.is_closed {
+      <Receipt outcomes={game.day.outcomes}/>
+    } else {
+      <Stage key={game.day.outcomes.size}/>
+    }
     <div class="sidebar"><Panel/><Progress outcomes={game.revealed}/></div>
   </div>
 }

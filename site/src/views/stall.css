@@ -1,5 +1,6 @@
 .stall { display: block; width: 100%; border-radius: var(--radius); box-shadow: 0 10px 30px rgb(60 30 0 / 0.25); user-select: none; }
 
+.canopy { display: block; width: 100%; }
 .awning { filter: drop-shadow(0 8px 8px rgb(0 0 0 / 0.4)); }
 .awning path { fill: #c9402b; }
 .awning .pale { fill: #fbf1dc; }

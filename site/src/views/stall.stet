@@ -23,6 +23,11 @@ pub view Stall(label: Str, children: view()) {
   </svg>
 }
 
+// The awning by itself, to go above something that isn't a picture.
+pub view Canopy() {
+  <svg class="canopy" viewBox="0 0 {stage_width} 84" aria-hidden="true"><Awning/></svg>
+}
+
 view Awning() {
   <g class="awning">
     for stripe in 0..stripe_count {

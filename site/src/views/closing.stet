@@ -1,0 +1,73 @@
+// The end of the day: the grocer's receipt, and the player's score.
+import fields
+import extra/data_table
+import widgets/toasts
+import ../game
+import ../invitation
+import ../rules/day { Outcome }
+import ../rules/market { round_count }
+import ./stall { Canopy }
+import ./words
+
+data Line { round: Int, stack: Text, seen: Int, hidden: Int, total: Int, guess: Int, points: Int }
+Line is fields.Fields
+
+fn line_for(round: Int, outcome: Outcome) -> Line {
+  Line {
+    round,
+    stack: words.title_of(outcome.form, outcome.is_part_sold),
+    seen: outcome.seen,
+    hidden: outcome.hidden,
+    total: outcome.total(),
+    guess: outcome.guess,
+    points: outcome.points(),
+  }
+}
+
+pub view Receipt(outcomes: [Outcome]) {
+  live lines = List.filled_by(outcomes.size, i => line_for(i + 1, outcomes[i]))
+  live columns = [
+    data_table.column("round", "No.", cell_class: "wide-only"),
+    data_table.column("stack", "Stack"),
+    data_table.column("seen", "In view"),
+    data_table.column("hidden", "Hidden"),
+    data_table.column("total", "Counted"),
+    data_table.column("guess", "Guess"),
+    data_table.column("points", "Points"),
+  ]
+  live table = data_table.table(@lines, line => "{line.round}", @columns, default_sort: "round")
+
+  <section class="closed-stall" aria-label="Receipt">
+    <Canopy/>
+    <div class="receipt"><data_table.Table table={@table} label="The day's stacks"/></div>
+  </section>
+}
+
+pub view Closing() {
+  live total = game.day.outcomes.sum(it => it.total())
+  live hidden = game.day.outcomes.sum(it => it.hidden)
+
+  <h2>"Closing time"</h2>
+  <dl class="figures">
+    <div>
+      <dt>"Your score"</dt><dd>{game.day.points()} <small>" / {100 * round_count}"</small></dd>
+    </div>
+    <div><dt>"Your best"</dt><dd>{game.best}</dd></div>
+  </dl>
+  <p class="day-total muted">
+    "Of the {@total.with_commas()} oranges on display today, {@hidden.with_commas()} were hidden."
+  </p>
+  <footer>
+    <button on.click={await copy_challenge()}>"Challenge a friend"</button>
+    <button class="primary" on.click={game.begin_new_day()}>"Play again"</button>
+  </footer>
+}
+
+fn copy_challenge() {
+  challenge = invitation.challenge_for(game.day)
+  if await Clipboard.write(challenge) {
+    toasts.show("Copied your score, and a link to the same ten stacks.", kind: :success)
+  } else {
+    toasts.show("This browser wouldn't copy it. Send them this: {challenge}", duration: 0s)
+  }
+}

@@ -1,0 +1,40 @@
+import test_tabs { css, wait }
+import ../helpers { answer, figures, open_game, play }
+
+with test_tabs
+
+// Market 7 holds 30, 84, 115, 220, 286, 308, 555, 615, 492 and 660 oranges. These guesses earn 100,
+// 50, 50, 100, 50, 25, 20, 33, 50 and 90 points.
+const guesses = [30, 42, 230, 220, 143, 77, 111, 205, 984, 600]
+
+test "the day ends with a receipt, a score and a challenge to copy" {
+  set_time_limit(120s)
+  tab = open_game()
+  play(tab, guesses)
+  expect not tab.is_visible("Next stack")
+  tab.click("See your day")
+  expect figures(tab) == ["568 / 1000", "568"]
+  expect tab.is_visible("Of the 3,365 oranges on display today, 2,324 were hidden.")
+  expect tab.count(css("tbody tr")) == 10
+  expect tab.texts(css("tbody tr:nth-child(6) td"))
+    == ["6", "Square pyramid, partly sold", "98", "210", "308", "77", "25"]
+
+  tab.click("Challenge a friend")
+  copied = tab.copied() else ""
+  expect copied.starts_with("I scored 568 at Count the Hidden Oranges. Can you beat it? http")
+  expect copied.ends_with("/?market=7")
+}
+
+test "a worse day doesn't replace the best score" {
+  set_time_limit(120s)
+  tab = open_game()
+  play(tab, guesses)
+  tab.click("See your day")
+  tab.click("Play again")
+  expect tab.count(css(".bar")) == 0
+
+  tab.visit("/?market=7")
+  play(tab, [30, 1, 1, 1, 1, 1, 1, 1, 1, 1])
+  tab.reload()
+  expect figures(tab) == ["101 / 1000", "568"]
+}
