@@ -1,10 +1,19 @@
 import icons { Icon }
 import widgets/dialog
+import widgets/tabs
 import widgets/toasts
 import widgets/tooltips
 import ./game
 import ./invitation
+import ./views/back_room { BackRoom }
 import ./views/play { Play }
+
+table Room | title: Str {
+  stall    | "Market stall"
+  back     | "Back room"
+}
+
+var room = Room.stall
 
 view Page() {
   task follow_link { await invitation.accept() }
@@ -13,9 +22,24 @@ view Page() {
     <header class="masthead">
       <img src="/favicon.svg" alt=""/>
       <h1>"Count the Hidden Oranges"</h1>
-      <MarketSwitch/>
+      <div class="toolbar">
+        <tabs.Tabs
+          id="rooms"
+          aria-label="Rooms"
+          items={Room.all}
+          selected={@room}
+          on.select={@room = value}
+        >
+          view label(choice) { {choice.title} }
+        </tabs.Tabs>
+        <MarketSwitch/>
+      </div>
     </header>
-    <main><Play/></main>
+    <main>
+      <tabs.Panel id="rooms">
+        if @room == :stall { <Play/> } else { <BackRoom/> }
+      </tabs.Panel>
+    </main>
     <tooltips.Tooltips/>
     <toasts.ToastList/>
     <dialog.ConfirmDialog/>

@@ -1,0 +1,48 @@
+import test_tabs { css, wait }
+import ../helpers { figures, open_game }
+
+with test_tabs
+
+test "the figures, the picture and the chart follow the controls" {
+  tab = open_game()
+  tab.click("Back room")
+  expect figures(tab) == ["64", "140", "204"]
+  expect tab.has_text(css(".evidence"), "puts 4.0 times as much in view, and hides 9.2 times")
+
+  tab.type("Shape", "Triangular pyramid")
+  tab.type("Rows", "5")
+  expect figures(tab) == ["25", "10", "35"]
+  expect tab.count(css(".orange.painted")) == 25 and tab.count(css(".orange.ripe")) == 10
+  expect tab.attribute(css(".bar:not(.faded)"), "data-tip") == "25 in view + 10 hidden = 35"
+  expect tab.name_of(css(".chart")).ends_with("10, 20, 35, 56, 84, 120, 165, 220, 286, 364")
+
+  tab.type("Sold", "40")
+  expect figures(tab)[2] == "21" and tab.count(css(".orange")) == 21
+}
+
+test "every shape can be built at its smallest, with the most sold" {
+  tab = open_game()
+  tab.click("Back room")
+  tab.type("Rows", "3")
+  tab.type("Sold", "60")
+  tab.type("Take the stack apart", "100")
+  for (shape, left) in [
+    ("Square pyramid", 6), ("Triangular pyramid", 4), ("Long ridge", 16), ("Corner steps", 4),
+    ("Corner wedge", 3),
+  ] {
+    tab.type("Shape", shape)
+    expect figures(tab)[2] == "{left}" and tab.count(css(".orange")) == left
+  }
+}
+
+test "a look waits while the player is in the back room" {
+  tab = open_game()
+  tab.click("Show the first stack")
+  wait(2s)
+  tab.click("Back room")
+  wait(1m)
+  tab.click("Market stall")
+  expect tab.is_visible("Have a good look.") and tab.count(css(".orange")) == 30
+  wait(5s)
+  expect tab.count(css(".orange")) == 0
+}
