@@ -4,6 +4,7 @@
 
 :root {
   --radius: 12px;
+  --sidebar: min(26rem, 48vw);
   --font-heading: "Iowan Old Style", "Palatino Linotype", Palatino, Georgia, "Liberation Serif", serif;
   --paper: light-dark(#fbf4e6, #1a1611);
   --seen: light-dark(#1f7ac4, #6db9f5);
@@ -11,15 +12,18 @@
   --chalk: #fbf1dc;
 }
 
-body { background: var(--paper); }
+html, body { background: var(--paper); }
 
 /* The stall on the left, and a column of cards on the right. */
-.workspace { display: grid; grid-template-columns: minmax(0, 1fr) 26rem; gap: 1rem; align-items: start; }
-.stage { position: relative; }
+.workspace { display: grid; grid-template-columns: minmax(0, 1fr) var(--sidebar); gap: 1rem; align-items: start; }
+.stage { position: relative; container-type: inline-size; }
 .sidebar { display: grid; grid-template-columns: minmax(0, 1fr); gap: 1rem; }
 
-@media (max-width: 56rem) {
+@media (max-width: 56rem) and (min-height: 32rem), (max-width: 38rem) {
+  :root { --sidebar: 100%; }
   .workspace { grid-template-columns: minmax(0, 1fr); gap: 0.75rem; }
+  .stage { width: 100%; max-width: 72dvh; margin-inline: auto; }
+  .workspace.closed .sidebar { order: -1; }
 }
 
 .eyebrow { color: var(--muted-foreground); font-size: 0.75rem; font-weight: 600; letter-spacing: 0.08em; text-transform: uppercase; }

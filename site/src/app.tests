@@ -1,5 +1,5 @@
 import test_tabs { css, open_tab, wait }
-import ./helpers { figures, guess, open_game }
+import ./helpers { answer, figures, guess, open_game }
 
 with test_tabs
 
@@ -59,4 +59,37 @@ test "the look waits while the tab is hidden" {
   tab.show()
   wait(1s)
   expect tab.is_visible("Have a good look.")
+}
+
+test "a whole day fits a phone, a phone on its side and a short laptop" {
+  set_time_limit(120s)
+  (width, height) = each((360, 640), (844, 390), (1366, 620))
+  tab = open_game()
+  tab.resize(width, height)
+  tab.click("Show the first stack")
+  for round in 1..=10 {
+    wait(400ms)
+    stall = tab.bounding_box(css(".stall"))
+    expect stall.y >= -1.0 and stall.y + stall.height <= F64(height) + 1.0
+    answer(tab, 9999)
+    expect not tab.overflows_horizontally(css("html"))
+    tab.scroll_by(css(".chart"), 0.0, 2000.0)
+    tab.click(if round < 10 { "Next stack" } else { "See your day" })
+  }
+
+  expect not tab.overflows_horizontally(css("html"))
+  expect not tab.overflows_horizontally(css(".closed-stall"))
+}
+
+test "a day can be played from the keyboard alone" {
+  tab = open_game()
+  for key in ["enter", "3", "0", "enter", "enter"] { tab.press(key) }
+  expect tab.texts(css(".result")) == ["Exactly right! +100 points"]
+  tab.press("enter")
+  expect tab.is_visible("Stack 2 of 10") and tab.is_focused("How many oranges?")
+}
+
+test "random clicks, keys and reloads never break the page" {
+  set_time_limit(120s)
+  open_game(each("/", "/?market=7")).run_random_steps(80)
 }

@@ -1,4 +1,4 @@
-.chart { display: block; width: 100%; }
+.chart { display: block; width: 100%; max-width: 34rem; margin-inline: auto; }
 
 .rule { stroke: var(--border); }
 text { fill: var(--muted-foreground); font-size: 11px; }

@@ -1,4 +1,10 @@
-.closed-stall { overflow: hidden; border-radius: var(--radius); background: radial-gradient(at 50% 35%, #2c5545, #12281f); }
-.receipt { margin: 0.5rem clamp(0.5rem, 3%, 2rem) 1.75rem; padding: 0.5rem; border-radius: 6px; background: var(--card); }
+.closed-stall { container-type: inline-size; overflow: hidden; border-radius: var(--radius); background: radial-gradient(at 50% 35%, #2c5545, #12281f); }
+.receipt { margin: 0.5rem clamp(0.5rem, 3%, 2rem) 1.75rem; padding: 0.5rem 0.75rem; border-radius: 6px; background: var(--card); }
 
 dd small { color: var(--muted-foreground); font-size: 1.1rem; }
+
+/* A narrow receipt leaves out the number, the skin and the inside, which the chart shows. */
+@container (max-width: 40rem) {
+  .receipt :global(tr > :is(:nth-child(1), :nth-child(3), :nth-child(4))) { display: none; }
+  .receipt :global(tr > *) { min-width: 0; padding-inline: 0.15rem; font-size: 0.85rem; }
+}

@@ -27,8 +27,8 @@ fn line_for(round: Int, outcome: Outcome) -> Line {
 pub view Receipt(outcomes: [Outcome]) {
   live lines = List.filled_by(outcomes.size, i => line_for(i + 1, outcomes[i]))
   live columns = [
-    data_table.column("round", "No.", cell_class: "wide-only"),
-    data_table.column("stack", "Stack"),
+    data_table.column("round", "No."),
+    data_table.column("stack", "Stack", cell_class: "wrap"),
     data_table.column("seen", "In view"),
     data_table.column("hidden", "Hidden"),
     data_table.column("total", "Counted"),
@@ -39,7 +39,9 @@ pub view Receipt(outcomes: [Outcome]) {
 
   <section class="closed-stall" aria-label="Receipt">
     <Canopy/>
-    <div class="receipt"><data_table.Table table={@table} label="The day's stacks"/></div>
+    <div class="receipt">
+      <data_table.Table table={@table} label="The day's stacks" cards={false}/>
+    </div>
   </section>
 }
 

@@ -1,5 +1,6 @@
 import test_tabs { BoundingBox, css, wait }
 import ../helpers { answer, figures, guess, open_game }
+import ../rules/shape { Form }
 
 with test_tabs
 
@@ -52,4 +53,47 @@ test "the slider puts the stack back together, and the next count ends laid out 
   expect not tab.is_visible("Take the stack apart") and tab.count(css(".orange.painted")) == 0
   answer(tab, 84)
   expect tab.texts(css(".layer-total")) == ["28", "21", "15", "10", "6", "3", "1"]
+}
+
+// How much of the circle at `index` isn't covered by those that are drawn after it.
+fn percent_showing(circles: [BoundingBox], index: Int) -> Int {
+  circle = circles[index]
+  covers = circles[index + 1..].filter(other => other.overlaps(circle))
+  var inside = 0, showing = 0
+  for i in 0..400 {
+    x = circle.x + circle.width * (F64(i % 20) + 0.5) / 20.0
+    y = circle.y + circle.height * (F64(i / 20) + 0.5) / 20.0
+    if not holds(circle, x, y) { continue }
+    inside += 1
+    if not covers.any(cover => holds(cover, x, y)) { showing += 1 }
+  }
+
+  100 * showing / inside
+}
+
+fn holds(circle: BoundingBox, x: F64, y: F64) -> Bool {
+  radius = circle.width / 2.0
+  (circle.x + radius - x).hypot(circle.y + radius - y) < radius
+}
+
+// This measures the circles that the browser drew. It samples them at other points than the rule
+// does, so an orange that's within three points of the rule's 10% may go either way.
+test "the painted oranges are the ones that show on the screen" {
+  set_time_limit(120s)
+  tab = open_game()
+  tab.click("Back room")
+  tab.type("Take the stack apart", "18")
+  for form in Form.all {
+    tab.type("Shape", form.title)
+    for sold in ["0", "40"] {
+      tab.type("Sold", sold)
+      circles = tab.bounding_boxes(css(".orange"))
+      painted = tab.bounding_boxes(css(".orange.painted"))
+      expect figures(tab)[0] == "{painted.size}" and figures(tab)[2] == "{circles.size}"
+      for index, circle in circles {
+        showing = percent_showing(circles, index)
+        expect if painted.has(circle) { showing >= 7 } else { showing <= 13 }
+      }
+    }
+  }
 }

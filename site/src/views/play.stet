@@ -23,7 +23,16 @@ pub view Play() {
     }
   }
 
-  <div class="workspace">
+  // On a small screen the player may have scrolled down to the chart, or their keyboard may have.
+  task show_stall {
+    run while game.is_moving
+    restart on game.phase
+
+    await next_draw()
+    Window.scroll_into_view("stage")
+  }
+
+  <div class="workspace" class.closed={game.is_closed}>
     if game.is_closed {
       <Receipt outcomes={game.day.outcomes}/>
     } else {
@@ -54,7 +63,7 @@ view Stage() {
   live is_shut = game.phase == :guessing
   live sign = if game.phase == :looking and game.seconds < 1.0 { "Ready?" } else { "How many?" }
 
-  <div class="stage">
+  <div id="stage" class="stage">
     <Stall label={if @is_shut { "The stall, with its shutter down" } else { "Oranges: {@title}" }}>
       if not @is_shut { <Pile exhibit={game.exhibit} pose={@pose}/> }
       if game.phase == :looking { <Countdown left={timeline.look_left(game.seconds)}/> }

@@ -26,7 +26,7 @@ pub view Progress(outcomes: [Outcome]) {
       if @reading is some(found) {
         {words.evidence_of(found)}
       } else {
-        "After {habit.rounds_needed} stacks, this chart will tell. A guess at the top of its bar is exact."
+        "You'll know after {habit.rounds_needed} stacks. A guess at the top of its bar is exact, and one in the blue missed the inside."
       }
     </p>
     <Chart

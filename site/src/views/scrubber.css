@@ -15,6 +15,6 @@
 
 input { flex: 1; min-width: 0; }
 
-@media (max-width: 40rem) {
+@container (max-width: 36rem) {
   .scrubber { position: static; margin-top: 0.5rem; background: none; box-shadow: none; }
 }
