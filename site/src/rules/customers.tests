@@ -1,3 +1,4 @@
+import ./market
 import ./place { Position }
 import ./shape { Form, Shape }
 import ./sight { disc_at }
@@ -26,16 +27,7 @@ fn blocks_line_of_sight(orange: Position, gap: Position, turn: F64) -> Bool {
   along > 0.0 and x * x + y * y + z * z - along * along < 1.0
 }
 
-type Side = u8 where 2 <= it <= 7
-
-test "a ray from any gap reaches the player's eye" (
-  form: Form,
-  side: Side,
-  sold: Percent,
-  seed: u8,
-) {
-  stack =
-    after_selling(Shape { form, side, stretch: if form == :ridge { 3 } else { 0 } }, sold, seed)
+fn expect_gaps_to_show(stack: Stack) {
   packing = stack.packing()
   turn = if packing == :square { 33.0 } else { 12.0 }
   discs = stack.oranges.map(orange => disc_at(packing, orange))
@@ -47,4 +39,22 @@ test "a ray from any gap reaches the player's eye" (
     // An orange that was put back there would be counted as in view.
     expect disc_at(packing, gap).is_in_view(discs)
   }
+}
+
+type Side = u8 where 2 <= it <= 7
+
+test "a ray from any gap reaches the player's eye" (
+  form: Form,
+  side: Side,
+  sold: Percent,
+  seed: u8,
+) {
+  shape = Shape { form, side, stretch: if form == :ridge { 3 } else { 0 } }
+  expect_gaps_to_show(after_selling(shape, sold, seed))
+}
+
+test "so it does in the market's own half-sold heaps, which are larger" {
+  stack = market.stack_for(each(1..=20), each(5, 8))
+  expect not stack.gaps().is_empty()
+  expect_gaps_to_show(stack)
 }

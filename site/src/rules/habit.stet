@@ -21,12 +21,12 @@ pub fn inside_percent(outcome: Outcome) -> Int {
 pub fn reading_of(outcomes: [Outcome]) -> Reading? {
   claim (result is none) == (outcomes.size < rounds_needed)
 
-  // Someone who's always right is never told that they have a fault, and someone who never guesses
-  // more than they saw is always told so.
+  // Someone who's always right is never told that they have a fault.
   claim if result is some(reading) and outcomes.all(it => it.guess == it.total()) {
     reading.habit == :whole
   }
 
+  // Someone who never guesses more than was in view is always told that they count the skin.
   claim if result is some(reading) and outcomes.all(it => it.guess <= it.seen) {
     reading.habit == :skin
   }

@@ -28,6 +28,9 @@ pub data Exhibit {
 }
 
 pub fn Exhibit.new(stack: Stack) -> Exhibit {
+  // This is the answer that the player is given.
+  claim result.count.total() == stack.oranges.size
+
   layers = count.layers_of(stack)
   Exhibit {
     shape: stack.shape,
