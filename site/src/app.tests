@@ -1,5 +1,5 @@
-import test_tabs { css, open_tab, wait }
-import ./helpers { answer, figures, guess, open_game }
+import test_tabs { BrowserTab, css, open_tab, wait }
+import ./helpers { answer, figures, guess, open_game, play }
 
 with test_tabs
 
@@ -92,4 +92,32 @@ test "a day can be played from the keyboard alone" {
 test "random clicks, keys and reloads never break the page" {
   set_time_limit(120s)
   open_game(each("/", "/?market=7")).run_random_steps(80)
+}
+
+// Clicks a button, and then again at the same point of the screen, whatever has come to be there.
+fn click_twice(tab: BrowserTab, button: Str) {
+  (spot, panel) = (tab.bounding_box(button), tab.bounding_box(css(".panel")))
+  tab.point_at(
+    css(".panel"),
+    spot.x + spot.width / 2.0 - panel.x,
+    spot.y + spot.height / 2.0 - panel.y,
+  )
+  for _ in 0..2 {
+    tab.pointer_down()
+    tab.pointer_up()
+  }
+}
+
+test "a double click doesn't skip the count, the result or the day's receipt" {
+  set_time_limit(120s)
+  tab = open_game()
+  play(tab, [30, 30, 30, 30, 30, 30, 30, 30, 30])
+  tab.click("Next stack")
+  tab.type("How many oranges?", "660")
+  click_twice(tab, "Count them")
+  expect tab.is_visible("Skip the count")
+  click_twice(tab, "Skip the count")
+  expect tab.is_visible("Exactly right!")
+  click_twice(tab, "See your day")
+  expect tab.is_visible("Closing time")
 }

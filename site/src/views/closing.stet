@@ -59,9 +59,11 @@ pub view Closing() {
   <p class="day-total muted">
     "Of the {@total.with_commas()} oranges on display today, {@hidden.with_commas()} were hidden."
   </p>
+
+  // Play again is kept away from where See your day was, or a double click would lose the receipt.
   <footer>
-    <button on.click={await copy_challenge()}>"Challenge a friend"</button>
     <button class="primary" on.click={game.begin_new_day()}>"Play again"</button>
+    <button on.click={await copy_challenge()}>"Challenge a friend"</button>
   </footer>
 }
 

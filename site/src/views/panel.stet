@@ -78,16 +78,19 @@ view Answer(outcome: Outcome) {
     <div class="guess"><dt>"Your guess"</dt><dd>{outcome.guess}</dd></div>
   </dl>
   <LayerSum counts={game.counts}/>
+
+  // Skip is at the other end from the buttons before and after it, so a double click hits only one.
   <footer>
+    if game.phase == :counting {
+      <button class="ghost" autofocus on.click={game.finish_count()}>"Skip the count"</button>
+    }
     <p class="result" role="status">
       if game.phase == :counted {
         <strong>{words.miss_of(outcome)}</strong> " "
         <span class="muted">"+{outcome.points().with_noun("point", "points")}"</span>
       }
     </p>
-    if game.phase == :counting {
-      <button class="ghost" autofocus on.click={game.finish_count()}>"Skip the count"</button>
-    } else {
+    if game.phase == :counted {
       <button class="primary" autofocus on.click={game.go_on()}>
         if game.day.round() is none { "See your day" } else { "Next stack" }
       </button>
