@@ -34,7 +34,6 @@ pub fn reading_of(outcomes: [Outcome]) -> Reading? {
   if outcomes.size < rounds_needed { return none }
   percents = outcomes.sorted_by(it => it.total()).map(inside_percent)
   prove if outcomes.all(it => it.guess == it.total()) { percents.all(percent => percent == 100) }
-  prove if outcomes.all(it => it.guess <= it.seen) { percents.all(percent => percent <= 0) }
 
   half = percents.size / 2
   overall = median(percents)

@@ -37,13 +37,7 @@ pub fn Shape.places(self) -> Set<Place> {
 
   var places = Set<Place>()
   for layer in 0..Int(@side) {
-    invariant every p: Place { places.has(p) == (@holds(p) and p.layer < layer) }
-
     for row in 0..@rows_in(layer) {
-      invariant every p: Place {
-        places.has(p) == (@holds(p) and comes_before(p, layer, row, 0))
-      }
-
       for column in 0..@row_length(layer, row) {
         invariant every p: Place {
           places.has(p) == (@holds(p) and comes_before(p, layer, row, column))

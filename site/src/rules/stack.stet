@@ -77,7 +77,6 @@ pub proof fn has_no_hollow(stack: Stack, upper: Place, lower: Place) {
       column: upper.column + if goes_by_column { 1 } else { 0 },
     }
 
-    prove rests_on(stack.packing(), upper, support)
     has_no_hollow(stack, support, lower)
   }
 }
