@@ -1,4 +1,4 @@
-import test_tabs { BrowserTab, css, open_tab, wait }
+import test_tabs { BrowserTab, css, open_blank_tab, open_tab, wait }
 import ./helpers { answer, figures, guess, open_game, play }
 
 with test_tabs
@@ -87,6 +87,18 @@ test "a day can be played from the keyboard alone" {
   expect tab.texts(css(".result")) == ["Exactly right! +100 points"]
   tab.press("enter")
   expect tab.is_visible("Stack 2 of 10") and tab.is_focused("How many oranges?")
+}
+
+test "on a touch screen the keyboard stays away until the look is over" {
+  tab = open_blank_tab()
+  tab.add_touch_screen()
+  tab.set_frame_rate(5)
+  tab.visit("/")
+  tab.tap("Show the first stack")
+  wait(2s)
+  expect not tab.is_focused("How many oranges?")
+  wait(5s)
+  expect tab.is_focused("How many oranges?")
 }
 
 test "random clicks, keys and reloads never break the page" {

@@ -1,7 +1,7 @@
 import ./market
-import ./place { Position }
+import ./place { Packing, Place, Position }
 import ./shape { Form, Shape }
-import ./sight { disc_at }
+import ./sight { disc_at, hides_gap }
 
 fn after_selling(shape: Shape, percent: Percent, seed: Int) -> Stack {
   var stack = Stack(shape), rng = random.new(seed)
@@ -25,6 +25,22 @@ fn blocks_line_of_sight(orange: Position, gap: Position, turn: F64) -> Bool {
   (x, y, z) = (orange.x - gap.x, orange.y - gap.y, orange.z - gap.z)
   along = (x * around.sin() + y * around.cos()) * up.cos() + z * up.sin()
   along > 0.0 and x * x + y * y + z * z - along * along < 1.0
+}
+
+// Customers seldom want an orange that's out of sight, so this tries the rule on its own.
+test "every orange that's in the line of sight to a gap is said to hide it" {
+  (packing, turn) = each((Packing.square, 33.0), (Packing.triangular, 12.0))
+  gap = Place { layer: 0, row: 0, column: 0 }
+  for layer in 0..=13 {
+    for row in -18..=18 {
+      for column in -18..=18 {
+        orange = Place { layer, row, column }
+        if blocks_line_of_sight(packing.center(orange), packing.center(gap), turn) {
+          expect hides_gap(packing, orange, gap)
+        }
+      }
+    }
+  }
 }
 
 fn expect_gaps_to_show(stack: Stack) {

@@ -34,3 +34,14 @@ test "once the layers are laid out, no orange covers another" {
     )
   }
 }
+
+test "the layers lift one at a time, from the top" {
+  exhibit = Exhibit(market.stack_for(7, 0))
+  lifted = each(0..=3)
+  berths = scene_for(exhibit, Pose { lifted: F64(lifted) }).berths
+  for depth in 0..3 {
+    (upper, lower) = (berths[3 - depth].placement, berths[2 - depth].placement)
+    radii_apart = (lower.origin.y - upper.origin.y) / upper.scale
+    expect if depth < lifted { radii_apart > 1.0 } else { radii_apart == 0.0 }
+  }
+}

@@ -97,3 +97,16 @@ test "the painted oranges are the ones that show on the screen" {
     }
   }
 }
+
+test "the fruit that was sold is drawn as rings once the layers are laid out" {
+  tab = open_game()
+  tab.click("Back room")
+  tab.type("Rows", "3")
+  tab.type("Sold", "15")
+  expect tab.count(css(".gap")) == 0
+
+  // Two of the 14 have gone: the top one, whose layer is no more, and one from under it.
+  tab.type("Take the stack apart", "100")
+  expect tab.count(css(".gap")) == 1
+  expect tab.texts(css(".working")) == ["3 × 3", "2 × 2 − 1"]
+}
