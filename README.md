@@ -27,7 +27,8 @@ So are these, which are about the game.
 
 - A day has at most ten rounds, and each takes one look and then one guess. That the page keeps to this across reloads and tabs is only tested.
 - Only the exact answer earns 100 points, and a nearer guess from the same side never earns less.
-- From the third stack on, someone who's always right is told so, and someone who never guesses more than was in view is told that they count the skin. The other verdicts are only tested.
+- From the third stack on there's a verdict, which keeps to the limits in the table below. The overall figure is a median. How the medians are rounded, and which stacks make the two halves, is only tested.
+- Someone who's always right is told so, and someone who never guesses more than was in view is told that they count the skin. Nobody is told that they imagine fruit unless a guess was too high, or that they miss the inside unless one was too low.
 
 The rest is only tested. That includes which oranges are in view, which is checked against the circles that Chromium draws, and all that the page shows: the stack, its count, the chart and the receipt.
 
@@ -35,7 +36,16 @@ The rest is only tested. That includes which oranges are in view, which is check
 
 - **A wall bears no weight.** An orange that was wedged against one wouldn't have a full set of supports. So in a corner only the bottom layer touches the crate, and each layer above sits as far back as its supports allow, which makes the stack lean toward the corner.
 - **An orange is in view** if about a tenth of its face shows, or more. A glint through a crack counts as hidden.
-- **The verdict** goes by how much of the hidden fruit your median guess allows for, in all the stacks and in the smaller and the larger half.
+- **The verdict** goes by how much of the hidden fruit your median guess allows for, in all the stacks and in the smaller and the larger half. With an odd number of stacks the middle one is in neither half, and of two that hold as many the earlier counts as the smaller. Percentages are rounded toward zero, and the first row that fits wins.
+
+| The median guess allows for | Verdict |
+|-|-|
+| 25% or less | You count the skin |
+| more than 125% | You imagine extra fruit |
+| 70% or more in the smaller half, and in the larger half less than 70% and at least 20 less than in the smaller | The inside outgrows you |
+| less than 80% | You sell the inside short |
+| 80% to 125%, but the median score is under 80 points | Some high, some low |
+| 80% to 125% | You see right through them |
 
 ## The code
 

@@ -14,12 +14,29 @@ pub data Reading { habit: Habit, overall: Int, small: Int, large: Int }
 pub fn inside_percent(outcome: Outcome) -> Int {
   claim if outcome.guess == outcome.total() { result == 100 }
   claim if outcome.guess <= outcome.seen { result <= 0 }
+  claim if outcome.guess <= outcome.total() { result <= 100 }
+  claim if outcome.guess >= outcome.total() { result >= 100 }
 
   100 * (outcome.guess - outcome.seen) / outcome.hidden
 }
 
+// The verdicts' limits, as README.md gives them. `points` is what the median guess earned.
+spec fn is_earned(reading: Reading, points: Int) -> Bool {
+  falls_behind = reading.small >= 70 and reading.large <= 69 and reading.large <= reading.small - 20
+  match reading.habit {
+    :skin => reading.overall <= 25
+    :over => reading.overall >= 126
+    :outgrown => 26 <= reading.overall <= 125 and falls_behind
+    :short => 26 <= reading.overall <= 79 and not falls_behind
+    :scattered => 80 <= reading.overall <= 125 and not falls_behind and points <= 79
+    :whole => 80 <= reading.overall <= 125 and not falls_behind and points >= 80
+  }
+}
+
 pub fn reading_of(outcomes: [Outcome]) -> Reading? {
-  claim (result is none) == (outcomes.size < rounds_needed)
+  claim (result is none) == (outcomes.size < 3)
+  claim if result is some(reading) { is_earned(reading, median(outcomes.map(it => it.points()))) }
+  claim if result is some(reading) { is_middle(reading.overall, outcomes.map(inside_percent)) }
 
   // Someone who's always right is never told that they have a fault.
   claim if result is some(reading) and outcomes.all(it => it.guess == it.total()) {
@@ -29,6 +46,16 @@ pub fn reading_of(outcomes: [Outcome]) -> Reading? {
   // Someone who never guesses more than was in view is always told that they count the skin.
   claim if result is some(reading) and outcomes.all(it => it.guess <= it.seen) {
     reading.habit == :skin
+  }
+
+  // Someone who never guesses too many is never told that they imagine fruit.
+  claim if result is some(reading) and outcomes.all(it => it.guess <= it.total()) {
+    reading.habit != :over
+  }
+
+  // Someone who never guesses too few is never told that they miss any of the inside.
+  claim if result is some(reading) and outcomes.all(it => it.guess >= it.total()) {
+    reading.habit is not :skin | :short | :outgrown
   }
 
   if outcomes.size < rounds_needed { return none }
@@ -50,9 +77,16 @@ fn habit_for(overall: Int, small: Int, large: Int, points: Int) -> Habit {
   if points < 80 { :scattered } else { :whole }
 }
 
+// At least half of the numbers are that low, and at least half are that high.
+spec fn is_middle(middle: Int, numbers: [Int]) -> Bool {
+  2 * numbers.count(number => number <= middle) >= numbers.size
+    and 2 * numbers.count(number => number >= middle) >= numbers.size
+}
+
 fn median(numbers: [Int]) -> Int {
   require not numbers.is_empty()
   claim numbers.any(number => number <= result) and numbers.any(number => number >= result)
+  claim is_middle(result, numbers)
 
   sorted = numbers.sorted()
   (sorted[(sorted.size - 1) / 2] + sorted[sorted.size / 2]) / 2

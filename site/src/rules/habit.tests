@@ -30,3 +30,80 @@ test "one wild guess doesn't change the reading" {
   expect habit_of([9999, 285, 91, 30]) == :whole
   expect habit_of([9999, 81, 36, 16]) == :skin
 }
+
+// Each pair of rows stands on the two sides of one of README.md's limits.
+test habit_for {
+  25, 25, 25, 50    => :skin
+  26, 26, 26, 50    => :short
+  79, 79, 79, 90    => :short
+  80, 80, 80, 90    => :whole
+  125, 125, 125, 90 => :whole
+  126, 126, 126, 90 => :over
+  100, 100, 100, 79 => :scattered
+  100, 100, 100, 80 => :whole
+  50, 69, 30, 60    => :short
+  50, 70, 30, 60    => :outgrown
+  85, 100, 69, 90   => :outgrown
+  85, 100, 70, 90   => :whole
+  70, 79, 60, 80    => :short
+  70, 80, 60, 80    => :outgrown
+  25, 100, -50, 50  => :skin
+  26, 100, -48, 50  => :outgrown
+  125, 190, 60, 60  => :outgrown
+  126, 192, 60, 60  => :over
+}
+
+fn outcome_of(seen: Int, hidden: Int, guess: Int) -> Outcome {
+  Outcome { form: :square, is_part_sold: false, seen, hidden, guess }
+}
+
+// Of these 140 oranges, 91 are hidden. A percentage is rounded toward zero.
+expect inside_percent(outcome_of(49, 91, 72)) == 25
+expect inside_percent(outcome_of(49, 91, 73)) == 26
+expect inside_percent(outcome_of(49, 91, 231)) == 200
+expect inside_percent(outcome_of(49, 91, 40)) == -9
+
+test "with an odd number of stacks, the middle one is in neither half" {
+  // By size, the guesses allow for 100, 81, 200, 30 and 10 percent of the hidden fruit.
+  outcomes = [
+    outcome_of(50, 400, 170), outcome_of(50, 100, 150), outcome_of(50, 500, 100),
+    outcome_of(50, 300, 650), outcome_of(50, 200, 212),
+  ]
+  expect reading_of(outcomes) == Reading { habit: :outgrown, overall: 81, small: 90, large: 20 }
+}
+
+test "of two stacks that hold as many, the one that came first counts as the smaller" {
+  outcomes = [outcome_of(50, 100, 150), outcome_of(50, 100, 100), outcome_of(50, 100, 80)]
+  expect reading_of(outcomes) == Reading { habit: :outgrown, overall: 50, small: 100, large: 30 }
+}
+
+// Strikes out the highest and the lowest until one or two are left.
+fn plain_median(take numbers: List<Int>) -> Int {
+  while numbers.size > 2 {
+    numbers.remove(numbers.find(numbers.max() else 0) else 0)
+    numbers.remove(numbers.find(numbers.min() else 0) else 0)
+  }
+
+  numbers.sum() / numbers.size
+}
+
+// A stack with this many hundreds hidden, and a guess that allows for this percentage of them.
+data Turn { hundreds: u8, percent: u8 } where 1 <= hundreds <= 6
+
+test "the figures are the medians of all the stacks, the smaller half and the larger half" (
+  turns: List<Turn>,
+) {
+  if turns.size < 3 { return }
+  outcomes =
+    turns.map(it => outcome_of(40, 100 * Int(it.hundreds), 40 + Int(it.hundreds) * it.percent))
+  var percents = List<Int>()
+  for hundreds in 1..=6 {
+    percents.extend(turns.filter(it => it.hundreds == hundreds).map(it => Int(it.percent)))
+  }
+
+  reading = reading_of(outcomes) else panic("there are enough stacks")
+  half = turns.size / 2
+  expect reading.overall == plain_median(percents)
+  expect reading.small == plain_median(percents[..half])
+  expect reading.large == plain_median(percents.reversed()[..half])
+}

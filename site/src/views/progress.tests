@@ -64,3 +64,19 @@ test "a player who falls behind the larger stacks is told by how much" {
     "You allow for 100% of the hidden fruit in the smaller stacks, but 40% of it in the larger ones.",
   ]
 }
+
+test "each of the other habits is told in its own words" {
+  (guesses, verdict, share, advice) = each(
+    ([23, 66, 80], "You sell the inside short", 50, "holds about seven times as much."),
+    ([30, 84, 115], "You see right through them", 100, "The grocer would hire you."),
+    ([15, 84, 230], "Some high, some low", 100, "Your misses cancel out, but they're wide."),
+    ([37, 102, 150], "You imagine extra fruit", 150, "fills only about a third of its box."),
+  )
+
+  tab = open_game()
+  play(tab, guesses)
+  expect tab.texts(css(".verdict")) == [verdict]
+  evidence = tab.texts(css(".evidence"))[0]
+  expect evidence.starts_with("Your typical guess allows for {share}% of the hidden fruit.")
+  expect evidence.ends_with(advice)
+}
