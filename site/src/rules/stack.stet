@@ -27,8 +27,16 @@ pub fn Stack.new(shape: Shape) -> Stack {
 
 pub fn Stack.packing(self) -> Packing { @shape.form.packing }
 
+pub spec fn Stack.is_gap(self, place: Place) -> Bool {
+  @shape.holds(place) and not @oranges.has(place)
+}
+
 // The places that fruit has been sold from.
-pub fn Stack.gaps(self) -> List<Place> { @shape.places().difference(@oranges).keys() }
+pub fn Stack.gaps(self) -> List<Place> {
+  claim every place: Place { result.has(place) == @is_gap(place) }
+
+  @shape.places().difference(@oranges).keys()
+}
 
 // Takes an orange away, unless it's holding another up or the player couldn't see the gap.
 pub fn Stack.sell(edit self, place: Place) -> Bool {
