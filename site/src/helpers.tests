@@ -29,3 +29,7 @@ pub fn play(tab: BrowserTab, guesses: [Int]) {
 }
 
 pub fn figures(tab: BrowserTab) -> List<Text> { tab.texts(css(".figures dd")) }
+
+pub fn number_in(tab: BrowserTab, selector: Str, name: Str) -> F64 {
+  (tab.attribute(css(selector), name) else "").to_float() else panic("{name} isn't a number")
+}

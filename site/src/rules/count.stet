@@ -9,6 +9,7 @@ pub fn Layer.total(self) -> Int { @seen.size + @hidden.size }
 
 // Whether the player can see the orange at `place`, past all the others in the stack.
 pub spec fn shows(stack: Stack, place: Place) -> Bool {
+  opaque
   disc_at(stack.packing(), place).is_in_view(discs_of(stack))
 }
 

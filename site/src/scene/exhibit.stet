@@ -1,6 +1,6 @@
 // A stack that's been counted and made ready to draw. It's measured in oranges' radii.
 import ../rules/count { Count, Layer }
-import ../rules/place { Place }
+import ../rules/place { Packing, Place }
 import ../rules/shape { Shape }
 import ../rules/sight
 import ../rules/stack { Stack }
@@ -12,26 +12,98 @@ import ./timeline { Pose }
 pub type Kind = seen | hidden | gap
 
 // An orange, or the gap that one left. `flat` is where it is when its layer is seen from above.
-pub data Fruit { kind: Kind, standing: Point, flat: Point, stalk: Point, shade: Shade }
+pub data Fruit {
+  place: Place,
+  kind: Kind,
+  standing: Point,
+  flat: Point,
+  stalk: Point,
+  shade: Shade,
+}
 
 pub fn Fruit.at(self, spread: F64) -> Point { @standing.toward(@flat, spread) }
 
 // One layer. Its fruit is in the order that it's drawn in, from the back to the front.
-pub data Slice { fruit: List<Fruit>, count: Count, standing: Bounds, flat: Bounds }
+pub type Slice {
+  pub readonly fruit: List<Fruit>,
+  pub readonly count: Count,
+  pub readonly standing: Bounds,
+  pub readonly flat: Bounds,
+}
+  // A layer's figures count the fruit that's drawn in it, and leave out its gaps.
+  claim @count.seen == @fruit.count(each => each.kind == :seen)
+  claim @count.hidden == @fruit.count(each => each.kind == :hidden)
 
-pub data Exhibit {
-  shape: Shape,
-  slices: List<Slice>,
-  count: Count,
-  sold: Int,
-  furniture: Furniture,
+pub type Exhibit {
+  pub readonly shape: Shape,
+  pub readonly slices: List<Slice>,
+  pub readonly count: Count,
+  pub readonly sold: Int,
+  pub readonly furniture: Furniture,
+}
+  // The layers' figures add up to the whole stack's.
+  claim @count.seen == @slices.sum(slice => slice.count.seen)
+  claim @count.hidden == @slices.sum(slice => slice.count.hidden)
+
+// Whether that kind of thing is what the stack has at `place`.
+spec fn is_at(stack: Stack, place: Place, kind: Kind) -> Bool {
+  match kind {
+    :seen => stack.oranges.has(place) and count.shows(stack, place)
+    :hidden => stack.oranges.has(place) and not count.shows(stack, place)
+    :gap => stack.is_gap(place)
+  }
+}
+
+// Whether this stands just where the rules of sight take it to be.
+spec fn Fruit.is_in_place(self, packing: Packing) -> Bool {
+  opaque
+  identical(@standing, in_radii(sight.disc_at(packing, @place).center))
+}
+
+// Whether nothing is drawn over fruit that the rules of sight put in front of it.
+spec fn Slice.is_back_to_front(self, packing: Packing) -> Bool {
+  every i in 1..@fruit.size {
+    (earlier, later) = (@fruit[i - 1].place, @fruit[i].place)
+    sight.disc_at(packing, earlier).center.y <= sight.disc_at(packing, later).center.y
+  }
+}
+
+spec fn Slice.draws(self, place: Place) -> Bool {
+  any each in @fruit { each.place == place }
 }
 
 pub fn Exhibit.new(stack: Stack) -> Exhibit {
   // This is the answer that the player is given.
   claim result.count.total() == stack.oranges.size
 
+  // Every orange is drawn, in its own layer. So it's drawn just once, since each layer draws as
+  // many as it holds.
+  claim every height, slice in result.slices {
+    slice.count.total() == stack.oranges.keys().count(orange => orange.layer == height)
+  }
+
+  claim every height, slice in result.slices {
+    every each in slice.fruit {
+      each.place.layer == height
+        and is_at(stack, each.place, each.kind)
+        and each.is_in_place(stack.packing())
+    }
+  }
+
+  claim every slice in result.slices { slice.is_back_to_front(stack.packing()) }
+  claim every orange in stack.oranges {
+    orange.layer < result.slices.size and result.slices[orange.layer].draws(orange)
+  }
+
   layers = count.layers_of(stack)
+  prove every height, layer in layers {
+    every place: Place {
+      every kind: Kind {
+        if is_listed(layer, place, kind) { place.layer == height and is_at(stack, place, kind) }
+      }
+    }
+  }
+
   Exhibit {
     shape: stack.shape,
     slices: layers.map(layer => slice_of(stack, layer)),
@@ -54,11 +126,59 @@ pub fn Exhibit.counted_in(self, pose: Pose) -> List<Count> {
   counts
 }
 
+// A place in a layer, and what's there.
+data Mark { place: Place, kind: Kind }
+
+spec fn is_listed(layer: Layer, place: Place, kind: Kind) -> Bool {
+  match kind {
+    :seen => layer.seen.has(place)
+    :hidden => layer.hidden.has(place)
+    :gap => layer.gaps.has(place)
+  }
+}
+
+// The marks go from the back of the layer to its front.
+fn marks_of(packing: Packing, layer: Layer) -> List<Mark> {
+  claim result.count(mark => mark.kind == :seen) == layer.seen.size
+  claim result.count(mark => mark.kind == :hidden) == layer.hidden.size
+  claim every mark: Mark { result.has(mark) == is_listed(layer, mark.place, mark.kind) }
+  claim every i in 1..result.size {
+    nearness(packing, result[i - 1].place) <= nearness(packing, result[i].place)
+  }
+
+  var marks = layer.seen.map(place => Mark { place, kind: :seen })
+    + layer.hidden.map(place => Mark { place, kind: :hidden })
+    + layer.gaps.map(place => Mark { place, kind: :gap })
+  marks.sort_by(mark => nearness(packing, mark.place))
+  marks
+}
+
+fn nearness(packing: Packing, place: Place) -> Int { sight.disc_at(packing, place).center.y }
+
 fn slice_of(stack: Stack, layer: Layer) -> Slice {
-  var fruit = layer.seen.map(place => fruit_at(stack, place, :seen))
-    + layer.hidden.map(place => fruit_at(stack, place, :hidden))
-    + layer.gaps.map(place => fruit_at(stack, place, :gap))
-  fruit.sort_with((a, b) => a.standing.y < b.standing.y)
+  claim result.count == Count { seen: layer.seen.size, hidden: layer.hidden.size }
+  claim every each in result.fruit {
+    is_listed(layer, each.place, each.kind) and each.is_in_place(stack.packing())
+  }
+
+  claim every place in layer.seen { result.draws(place) }
+  claim every place in layer.hidden { result.draws(place) }
+  claim result.is_back_to_front(stack.packing())
+
+  marks = marks_of(stack.packing(), layer)
+  fruit = marks.map(mark => fruit_at(stack, mark.place, mark.kind))
+  prove every i, mark in marks {
+    fruit[i].place == mark.place
+      and fruit[i].kind == mark.kind
+      and fruit[i].is_in_place(stack.packing())
+  }
+
+  prove every i, each in fruit {
+    marks.has(marks[i]) and is_listed(layer, each.place, each.kind)
+  }
+
+  prove every place in layer.seen { marks.has(Mark { place, kind: :seen }) }
+  prove every place in layer.hidden { marks.has(Mark { place, kind: :hidden }) }
   Slice {
     standing: bounds_of(
       fruit.filter(each => each.kind != :gap).map(each => each.standing),
@@ -71,11 +191,14 @@ fn slice_of(stack: Stack, layer: Layer) -> Slice {
 }
 
 fn fruit_at(stack: Stack, place: Place, kind: Kind) -> Fruit {
+  claim result.place == place and result.kind == kind
+  claim result.is_in_place(stack.packing())
+
   // Each stalk points its own way, so that the fruit doesn't look stamped out.
   tilt = F64((place.layer * 53 + place.row * place.row * 29 + place.column * 71) % 130) - 65.0
   stalk = Point { x: tilt.to_radians().sin(), y: -tilt.to_radians().cos() }.times(0.58)
   standing = in_radii(sight.disc_at(stack.packing(), place).center)
   center = stack.packing().center(place)
   flat = Point { x: center.x, y: center.y }
-  Fruit { kind, standing, flat, stalk, shade: lighting.shade_of(stack, place) }
+  Fruit { place, kind, standing, flat, stalk, shade: lighting.shade_of(stack, place) }
 }

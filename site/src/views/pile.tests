@@ -1,5 +1,6 @@
 import test_tabs { BoundingBox, css, wait }
-import ../helpers { answer, figures, guess, open_game }
+import ../helpers { answer, figures, guess, number_in, open_game, play }
+import ../rules/market
 import ../rules/shape { Form }
 
 with test_tabs
@@ -109,4 +110,41 @@ test "the fruit that was sold is drawn as rings once the layers are laid out" {
   tab.type("Take the stack apart", "100")
   expect tab.count(css(".gap")) == 1
   expect tab.texts(css(".working")) == ["3 × 3", "2 × 2 − 1"]
+}
+
+test "a partly sold heap's figures, labels and circles leave out its gaps, layer by layer" {
+  tab = open_game()
+  play(tab, [1, 1, 1, 1, 1, 1])
+
+  // The sixth stack was a square pyramid of ten layers. 77 of its 385 oranges have been sold.
+  oranges = market.stack_for(7, 5).oranges.keys()
+  totals = List
+    .filled_by(10, height => oranges.count(orange => orange.layer == height))
+    .filter(total => total > 0)
+  expect totals.sum() == 308 and tab.count(css(".gap")) > 0
+
+  expect figures(tab) == ["98", "210", "308", "1"]
+  expect tab.count(css(".orange.painted")) == 98 and tab.count(css(".orange.ripe")) == 210
+  labels = totals.map(total => "{total}")
+  expect tab.texts(css(".layer-total")) == labels
+  expect tab.texts(css(".layer-sum")) == ["By layers: {labels.reversed().join(" + ")}"]
+  for height, total in totals {
+    layer = ":nth-child({height + 1} of .layer)"
+    expect tab.count(css("{layer} .orange")) == total
+    expect tab.count(css("{layer} .gap")) == (10 - height) * (10 - height) - total
+  }
+}
+
+// These are the middle layer's centers, for a stack that's turned by 33° and seen from 24° above.
+test "each circle stands where its orange projects to, and the nearest is drawn last" {
+  tab = open_game()
+  tab.click("Back room")
+  tab.type("Rows", "3")
+  tab.type("Take the stack apart", "0")
+  for i, center in [(0.294, -0.729), (1.971, -0.286), (-0.795, -0.047), (0.882, 0.396)] {
+    circle = ":nth-child(2 of .layer) > :nth-child({i + 1} of .orange)"
+    (x, y) = (number_in(tab, circle, "cx"), number_in(tab, circle, "cy"))
+    expect (x - center.0).hypot(y - center.1) < 0.002
+    expect number_in(tab, circle, "r") == 1.0
+  }
 }

@@ -1,11 +1,7 @@
-import test_tabs { BrowserTab, css, role, wait }
-import ../helpers { answer, guess, open_game, play }
+import test_tabs { css, role, wait }
+import ../helpers { answer, guess, number_in, open_game, play }
 
 with test_tabs
-
-fn number_in(tab: BrowserTab, selector: Str, name: Str) -> F64 {
-  (tab.attribute(css(selector), name) else "").to_float() else panic("{name} isn't a number")
-}
 
 // Market 7 begins with stacks of 16 + 14, 49 + 35, 45 + 70 and 100 + 120 oranges.
 test "the bars and the dots stand at the heights of the counts and the guesses" {
