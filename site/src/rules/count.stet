@@ -45,6 +45,7 @@ pub fn layers_of(stack: Stack) -> List<Layer> {
       and (result[orange.layer].seen.has(orange) or result[orange.layer].hidden.has(orange))
   }
 
+  claim result.size <= stack.shape.side
   claim every height, layer in result { layer.sorts(stack, stack.oranges.keys(), height) }
 
   oranges = stack.oranges.keys()
@@ -90,6 +91,13 @@ pub fn layers_of(stack: Stack) -> List<Layer> {
 pub data Count { seen: Int, hidden: Int }
 
 pub fn Count.total(self) -> Int { @seen + @hidden }
+
+pub fn sum_of(counts: [Count]) -> Count {
+  claim result.seen == counts.sum(count => count.seen)
+  claim result.hidden == counts.sum(count => count.hidden)
+
+  Count { seen: counts.sum(count => count.seen), hidden: counts.sum(count => count.hidden) }
+}
 
 pub fn count_of(layers: [Layer]) -> Count {
   claim result.total() == layers.sum(layer => layer.total())

@@ -41,6 +41,7 @@ pub type Exhibit {
   pub readonly sold: Int,
   pub readonly furniture: Furniture,
 }
+  claim @slices.size <= @shape.side
   // The layers' figures add up to the whole stack's.
   claim @count.seen == @slices.sum(slice => slice.count.seen)
   claim @count.hidden == @slices.sum(slice => slice.count.hidden)
@@ -118,12 +119,38 @@ pub fn Exhibit.depth_of(self, height: Int) -> Int { @slices.size - 1 - height }
 
 // The layers that have been counted so far, from the top down.
 pub fn Exhibit.counted_in(self, pose: Pose) -> List<Count> {
+  claim result.size <= @slices.size
+  claim every depth, counted in result { counted == @slices[@slices.size - 1 - depth].count }
+  claim every depth in 0..@slices.size { pose.is_counted(depth) == (depth < result.size) }
+  claim if result.size == @slices.size { count.sum_of(result) == @count }
+
   var counts = List<Count>()
   for height, slice in reverse @slices {
+    invariant counts.size <= @slices.size - height
+    invariant every depth, counted in counts { counted == @slices[@slices.size - 1 - depth].count }
+    invariant every depth in 0..@slices.size - height {
+      pose.is_counted(depth) == (depth < counts.size)
+    }
+
+    invariant if counts.size == @slices.size - height {
+      counts.sum(it => it.seen) == @slices[height..].sum(it => it.count.seen)
+        and counts.sum(it => it.hidden) == @slices[height..].sum(it => it.count.hidden)
+    }
+
     if pose.is_counted(@depth_of(height)) { counts.push(slice.count) }
   }
 
   counts
+}
+
+// When a count ends, the figures that the player reads have every layer, and add up to the answer.
+pub proof fn count_ends_at_the_answer(exhibit: Exhibit) {
+  spec layer_count = exhibit.slices.size
+  spec counts =
+    exhibit.counted_in(timeline.pose_at(timeline.count_length(layer_count), layer_count))
+  claim counts.size == layer_count and count.sum_of(counts) == exhibit.count
+
+  timeline.counts_every_layer(u8(layer_count))
 }
 
 // A place in a layer, and what's there.

@@ -67,3 +67,9 @@ pub fn pose_at(now: F64, layer_count: Int) -> Pose {
 pub fn pose_by_percent(percent: Int, layer_count: Int) -> Pose {
   pose_at(blend(paint_starts, count_length(layer_count), F64(percent) / 100.0), layer_count)
 }
+
+pub proof fn counts_every_layer(layer_count: u8) {
+  claim every depth in 0..Int(layer_count) {
+    pose_at(count_length(layer_count), layer_count).is_counted(depth)
+  }
+}

@@ -2,12 +2,11 @@
 import ../rules/count { Count }
 
 pub view Tally(counts: [Count]) {
-  live seen = counts.sum(count => count.seen)
-  live hidden = counts.sum(count => count.hidden)
+  live sum = count.sum_of(counts)
 
-  <div class="seen"><dt>"In view"</dt><dd>{@seen}</dd></div>
-  <div class="hidden"><dt>"+ Hidden"</dt><dd>{@hidden}</dd></div>
-  <div><dt>"= Counted"</dt><dd>{@seen + @hidden}</dd></div>
+  <div class="seen"><dt>"In view"</dt><dd>{@sum.seen}</dd></div>
+  <div class="hidden"><dt>"+ Hidden"</dt><dd>{@sum.hidden}</dd></div>
+  <div><dt>"= Counted"</dt><dd>{@sum.total()}</dd></div>
 }
 
 pub view LayerSum(counts: [Count]) {
@@ -15,7 +14,7 @@ pub view LayerSum(counts: [Count]) {
     if counts.is_empty() {
       "The fruit in view is painted blue…"
     } else {
-      "By layers: {counts.map(count => "{count.total()}").join(" + ")}"
+      "By layers: {counts.map(layer => "{layer.total()}").join(" + ")}"
     }
   </p>
 }
