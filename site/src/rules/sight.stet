@@ -2,6 +2,8 @@
 // the rules call visible is what's on the screen.
 import ./place { Packing, Place, Position }
 
+part proofs/sight
+
 // An orange's radius in the picture. It's large so that whole numbers are fine enough.
 pub const radius = 1000
 
@@ -89,10 +91,33 @@ fn spread_over_face() -> List<Spot> {
   points
 }
 
+// Whether `other` is drawn over this point of the disc's face.
+spec fn Disc.is_covered_by(self, other: Disc, point: Spot) -> Bool {
+  (across, down) = (@center.x + point.x - other.center.x, @center.y + point.y - other.center.y)
+  other.is_in_front_of(self) and across * across + down * down < radius * radius
+}
+
+spec fn Disc.shows_at(self, discs: [Disc], point: Spot) -> Bool {
+  every other in discs { not @is_covered_by(other, point) }
+}
+
 // Whether the player can see `disc`, which is one of the stack's `discs`.
 pub fn Disc.is_in_view(self, discs: [Disc]) -> Bool {
+  claim result == (10 * face.count(point => @shows_at(discs, point)) >= face.size)
+
   covers =
     discs.filter(other => other.is_in_front_of(self) and other.is_within(2 * radius, @center))
+  prove every point in face {
+    every other in discs {
+      if @is_covered_by(other, point) { covers.has(other) }
+    }
+  } by {
+    face_is_round()
+    covers_are_near(self, other, point)
+  }
+
+  prove every point in face { @shows_at(covers, point) == @shows_at(discs, point) }
+
   showing = face.count(point => {
     spot = Spot { x: @center.x + point.x, y: @center.y + point.y }
     not covers.any(cover => cover.is_within(radius, spot))
