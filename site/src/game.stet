@@ -80,13 +80,7 @@ pub fn advance(elapsed: F64) {
 }
 
 pub fn make_guess(guess: Guess) {
-  outcome = Outcome {
-    form: @exhibit.shape.form,
-    is_part_sold: @exhibit.sold > 0,
-    seen: @exhibit.count.seen,
-    hidden: @exhibit.count.hidden,
-    guess,
-  }
+  outcome = @exhibit.outcome_of(guess)
 
   // If the guess came early, the shutter is up already.
   @seconds = if @phase == :looking { timeline.shutter_is_up } else { 0.0 }

@@ -10,10 +10,10 @@ pub fn Layer.total(self) -> Int { @seen.size + @hidden.size }
 // Whether the player can see the orange at `place`, past all the others in the stack.
 pub spec fn shows(stack: Stack, place: Place) -> Bool {
   opaque
-  disc_at(stack.packing(), place).is_in_view(discs_of(stack))
+  disc_at(stack.packing(), place).shows_among(discs_of(stack))
 }
 
-fn discs_of(stack: Stack) -> List<Disc> {
+pub fn discs_of(stack: Stack) -> List<Disc> {
   claim every orange in stack.oranges { result.has(disc_at(stack.packing(), orange)) }
   claim every disc in result {
     any orange in stack.oranges { disc == disc_at(stack.packing(), orange) }

@@ -8,6 +8,9 @@ pub type Percent = Int where 0 <= it <= 100
 // Sells that percentage of the stack, rounded down. With the same random numbers, a larger
 // percentage sells the same oranges and then some more.
 pub fn serve(edit stack: Stack, percent: Percent, edit rng: Rng) {
+  claim stack.oranges.size == old stack.oranges.size - old stack.oranges.size * percent / 100
+  claim stack.shape == old stack.shape
+
   keep = stack.oranges.size - stack.oranges.size * percent / 100
 
   // The day's customers crowd one side of the table. They take from the top, and from near them.

@@ -2,8 +2,11 @@
 // them all, so that two people can play the same one.
 import random
 import ./customers { Percent }
+import ./place { Place }
 import ./shape { Form, Shape }
 import ./stack { Stack }
+
+part proofs/market
 
 pub const round_count = 10
 
@@ -30,15 +33,22 @@ table plans_for(round: Round) -> List<Plan> {
 }
 
 pub fn stack_for(market: MarketNumber, round: Round) -> Stack {
+  // So it shows some fruit and hides some, and an Outcome has room for its count.
+  claim result.is_tall() and result.oranges.size <= 9999
+
   var rng = random.stream(market, round)
   plan = rng.choice(plans_for(round)) else panic("every round has a plan")
   side = u8(rng.between(plan.least, plan.most))
   stretch = if plan.form == :ridge { u8(rng.between(3, 6)) } else { 0 }
 
   var stack = Stack(Shape { form: plan.form, side, stretch })
+  spec unsold = stack.oranges
+  proof is_not_too_large(stack.shape, side)
+  prove stack.oranges.has(Place { layer: 2, row: 0, column: 0 })
   if plan.sold > 0 {
     customers.serve(edit stack, rng.between(plan.sold - 5, plan.sold), edit rng)
   }
 
+  proof stays_tall(stack, unsold)
   stack
 }

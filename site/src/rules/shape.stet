@@ -32,16 +32,42 @@ pub fn Shape.holds(self, place: Place) -> Bool {
     and 0 <= place.column < @row_length(place.layer, place.row)
 }
 
+// How many oranges there are in the first `rows` rows of a layer.
+pub spec fn Shape.size_of_rows(self, layer: Int, rows: Int) -> Int {
+  rows * (@rows_in(layer) + @stretch) - if @form.has_triangles { rows * (rows - 1) / 2 } else { 0 }
+}
+
+// How many there are in the bottom `layers` layers.
+pub spec fn Shape.size_of_layers(self, layers: Int) -> Int {
+  if layers <= 0 { return 0 }
+  @size_of_layers(layers - 1) + @size_of_rows(layers - 1, max(@rows_in(layers - 1), 0))
+}
+
 pub fn Shape.places(self) -> Set<Place> {
   claim every place: Place { result.has(place) == @holds(place) }
+  claim result.size == @size_of_layers(@side)
+  claim if @side >= 2 {
+    result.keys().count(place => place.layer < 2) == @size_of_layers(2)
+  }
 
   var places = Set<Place>()
   for layer in 0..Int(@side) {
+    invariant places.size == @size_of_layers(layer)
+    invariant places.keys().count(p => p.layer < 2) == @size_of_layers(min(layer, 2))
+
     for row in 0..@rows_in(layer) {
+      invariant places.size == @size_of_layers(layer) + @size_of_rows(layer, row)
+      invariant places.keys().count(p => p.layer < 2)
+        == if layer < 2 { places.size } else { @size_of_layers(2) }
+
       for column in 0..@row_length(layer, row) {
         invariant every p: Place {
           places.has(p) == (@holds(p) and comes_before(p, layer, row, column))
         }
+
+        invariant places.size == @size_of_layers(layer) + @size_of_rows(layer, row) + column
+        invariant places.keys().count(p => p.layer < 2)
+          == if layer < 2 { places.size } else { @size_of_layers(2) }
 
         places.add(Place { layer, row, column })
       }

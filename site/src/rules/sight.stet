@@ -101,9 +101,14 @@ spec fn Disc.shows_at(self, discs: [Disc], point: Spot) -> Bool {
   every other in discs { not @is_covered_by(other, point) }
 }
 
+// Whether at least a tenth of the disc's face is uncovered.
+pub spec fn Disc.shows_among(self, discs: [Disc]) -> Bool {
+  10 * face.count(point => @shows_at(discs, point)) >= face.size
+}
+
 // Whether the player can see `disc`, which is one of the stack's `discs`.
 pub fn Disc.is_in_view(self, discs: [Disc]) -> Bool {
-  claim result == (10 * face.count(point => @shows_at(discs, point)) >= face.size)
+  claim result == @shows_among(discs)
 
   covers =
     discs.filter(other => other.is_in_front_of(self) and other.is_within(2 * radius, @center))

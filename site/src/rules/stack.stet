@@ -19,13 +19,18 @@ pub type Stack { pub readonly shape: Shape, pub readonly oranges: Set<Place> }
   }
 
 pub fn Stack.new(shape: Shape) -> Stack {
-  claim result.shape == shape
+  claim result.shape == shape and identical(result.oranges, shape.places())
   claim every place: Place { result.oranges.has(place) == shape.holds(place) }
 
   Stack { shape, oranges: shape.places() }
 }
 
 pub fn Stack.packing(self) -> Packing { @shape.form.packing }
+
+// Whether it has three layers or more.
+pub spec fn Stack.is_tall(self) -> Bool {
+  any orange in @oranges { orange.layer >= 2 }
+}
 
 pub spec fn Stack.is_gap(self, place: Place) -> Bool {
   @shape.holds(place) and not @oranges.has(place)
@@ -50,6 +55,7 @@ pub fn Stack.sell(edit self, place: Place) -> Bool {
     @oranges.has(other) == ((old @oranges).has(other) and not (result and other == place))
   }
 
+  claim @oranges.size == old @oranges.size - if result { 1 } else { 0 }
   claim @shape == old @shape
 
   packing = @packing()

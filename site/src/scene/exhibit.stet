@@ -1,5 +1,8 @@
 // A stack that's been counted and made ready to draw. It's measured in oranges' radii.
 import ../rules/count { Count, Layer }
+import ../rules/day { Guess, Outcome }
+import ../rules/inside
+import ../rules/market { MarketNumber, Round }
 import ../rules/place { Packing, Place }
 import ../rules/shape { Shape }
 import ../rules/sight
@@ -76,6 +79,7 @@ spec fn Slice.draws(self, place: Place) -> Bool {
 pub fn Exhibit.new(stack: Stack) -> Exhibit {
   // This is the answer that the player is given.
   claim result.count.total() == stack.oranges.size
+  claim if stack.is_tall() { result.count.seen > 0 and result.count.hidden > 0 }
 
   // Every orange is drawn, in its own layer. So it's drawn just once, since each layer draws as
   // many as it holds.
@@ -97,6 +101,7 @@ pub fn Exhibit.new(stack: Stack) -> Exhibit {
   }
 
   layers = count.layers_of(stack)
+  proof if stack.is_tall() { inside.has_skin_and_inside(stack, layers) }
   prove every height, layer in layers {
     every place: Place {
       every kind: Kind {
@@ -111,6 +116,26 @@ pub fn Exhibit.new(stack: Stack) -> Exhibit {
     count: count.count_of(layers),
     sold: stack.gaps().size,
     furniture: furniture.furniture_for(stack.shape),
+  }
+}
+
+// What's recorded of a guess at this stack, which the score, the chart and the receipt all go by.
+pub fn Exhibit.outcome_of(self, guess: Guess) -> Outcome {
+  claim result.seen == @count.seen and result.hidden == @count.hidden and result.guess == guess
+
+  Outcome {
+    form: @shape.form,
+    is_part_sold: @sold > 0,
+    seen: @count.seen,
+    hidden: @count.hidden,
+    guess,
+  }
+}
+
+// Every stack of every market shows some fruit and hides some, so any guess at it can be recorded.
+pub proof fn any_guess_can_be_recorded(number: MarketNumber, round: Round, guess: Guess) {
+  claim if Exhibit(market.stack_for(number, round)) returns exhibit {
+    exhibit.count.seen > 0 and exhibit.count.hidden > 0 and exhibit.outcome_of(guess) returns _
   }
 }
 
