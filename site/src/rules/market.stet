@@ -36,6 +36,12 @@ pub fn stack_for(market: MarketNumber, round: Round) -> Stack {
   // So it shows some fruit and hides some, and an Outcome has room for its count.
   claim result.is_tall() and result.oranges.size <= 9999
 
+  // No stack is more than half sold, and the first four stand free and whole.
+  claim 2 * result.oranges.size >= result.shape.size_of_layers(result.shape.side)
+  claim if round < 4 {
+    not result.shape.form.is_in_corner() and every place: Place { not result.is_gap(place) }
+  }
+
   var rng = random.stream(market, round)
   plan = rng.choice(plans_for(round)) else panic("every round has a plan")
   side = u8(rng.between(plan.least, plan.most))
