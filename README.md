@@ -7,6 +7,8 @@ A guessing game in a web page. A grocer's stack of oranges shows for five second
 - **Each market has a number,** and a link such as `/?market=7` gives a friend the same ten stacks. Your day and your best score are saved in the browser. A reload doesn't give you a second look.
 - **In the back room** you can build any of the shapes, sell some of it, and take it apart with no clock running.
 
+**An open question for the owner:** is the space behind a corner stack a "secret hollow"? Each layer stands half an orange further from the crate than the one below, which comes to four oranges at the top of the largest wedge, and the player can't see into most of that space. Filling it would take fruit that leans on a wall, so it's been left empty to keep the rule about supports.
+
 It's written in Stet, whose pages are experimental, and it has only been tried in Chromium. It needs Node 22.15 or later.
 
     stet run --watch    # serves it at http://127.0.0.1:8080
@@ -19,7 +21,7 @@ It's written in Stet, whose pages are experimental, and it has only been tried i
 These are proved, for every stack that the code can make. A proof says nothing about a call that panics.
 
 - **Every orange rests on the table or on a full set of supports:** four in a square grid, and three in a triangular one. That those are the oranges that touch it from below is only tested.
-- **No stack has a secret hollow.** Under any orange it's solid fruit, all the way to the table.
+- **No stack has a secret hollow inside it.** Under any orange it's solid fruit, all the way to the table. Behind any orange, as far as the back of its layer, every place holds fruit or is a gap that shows. **The proof stops there, and doesn't cover the space between a corner stack's back and its crate.** That space is empty, and no orange in it could have a full set of supports.
 - **Fruit is missing only where the gap shows.** No orange that's left hides any gap, however many sales follow. What "hides" means is `hides_gap` in sight.stet: an orange in front covers the gap's middle, or nearly does. That this matches a real line of sight is only tested, by casting rays through space.
 - **The answer is the exact count.** The layers add up to the number of oranges in the stack, and so does the fruit in view plus the fruit that's hidden.
 

@@ -18,3 +18,14 @@ test "a corner stack's peak is twice as near the corner as its table's middle is
   middle = Place { layer: 0, row: 4, column: 4 }
   expect Packing.square.center(peak).x * 2.0 == Packing.square.center(middle).x
 }
+
+// The crate's sides are one radius behind the middle of the bottom layer's first orange.
+test "each layer of a corner stack stands half an orange further from the crate than the last" {
+  places = Shape { form: each(Form.steps, Form.wedge), side: 18 }.places().keys()
+  expect places.map(place => place.layer).max() == 8
+  for layer in 0..=8 {
+    centers = places.filter(it => it.layer == layer).map(it => Packing.square.center(it))
+    expect centers.all(it => it.x >= F64(layer) and it.y >= F64(layer))
+    expect centers.any(it => it.x == F64(layer) and it.y == F64(layer))
+  }
+}

@@ -94,3 +94,22 @@ pub proof fn has_no_hollow(stack: Stack, upper: Place, lower: Place) {
     has_no_hollow(stack, support, lower)
   }
 }
+
+// Nor is there one behind an orange. From there to the back of its layer, any place that has no
+// fruit is a gap that shows.
+pub proof fn has_no_hollow_behind(stack: Stack, front: Place, behind: Place) {
+  require stack.oranges.has(front) and behind.layer == front.layer
+  require 0 <= behind.row <= front.row and 0 <= behind.column <= front.column
+  claim stack.oranges.has(behind)
+    or (stack.is_gap(behind)
+      and every orange in stack.oranges { not hides_gap(stack.packing(), orange, behind) })
+}
+
+// Those two stop at the back of each layer. Between that and a crate there's empty space, where no
+// orange could have a full set of supports.
+pub proof fn nothing_rests_further_back(stack: Stack, place: Place) {
+  require place.layer > 0 and (place.row < 0 or place.column < 0)
+
+  spec support = Place { ..place, layer: place.layer - 1 }
+  claim rests_on(stack.packing(), place, support) and not stack.oranges.has(support)
+}
