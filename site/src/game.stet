@@ -94,6 +94,17 @@ pub fn make_guess(guess: Guess) {
 
 // A guess is refused if another tab has moved on from the day that it was made in.
 fn Saved.record(edit self, known: Day, outcome: Outcome) -> Bool {
+  claim result == (old @day == known and known.has_looked)
+  claim if result { @day.outcomes == known.outcomes + [outcome] } else { @day == old @day }
+
+  // Only a finished day can set the best score, and a worse one never lowers it.
+  claim @best
+    == if result and @day.outcomes.size == market.round_count {
+      max(old @best, @day.points())
+    } else {
+      old @best
+    }
+
   if @day != known or not @day.answer(outcome) { return false }
   if @day.round() is none { @best = max(@best, @day.points()) }
   true

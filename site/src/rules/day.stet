@@ -20,6 +20,10 @@ pub fn Outcome.points(self) -> Int {
   claim 0 <= result <= 100
   claim (result == 100) == (@guess == @total())
 
+  spec smaller = min(@guess, @seen + @hidden)
+  spec larger = max(@guess, @seen + @hidden)
+  claim result * larger <= 100 * smaller < (result + 1) * larger
+
   100 * min(@guess, @total()) / max(@guess, @total())
 }
 
@@ -45,7 +49,11 @@ pub fn Day.new(market: MarketNumber) -> Day { Day { market, outcomes: [], has_lo
 // The round that's still to be guessed, or none once the day is over.
 pub fn Day.round(self) -> Round? { Round.of(@outcomes.size) }
 
-pub fn Day.points(self) -> Int { @outcomes.sum(outcome => outcome.points()) }
+pub fn Day.points(self) -> Int {
+  claim 0 <= result <= 100 * @outcomes.size
+
+  @outcomes.sum(outcome => outcome.points())
+}
 
 // Uses up this round's look. Returns false if there isn't one to use.
 pub fn Day.look(edit self) -> Bool {

@@ -46,3 +46,16 @@ test "a look waits while the player is in the back room" {
   wait(5s)
   expect tab.count(css(".orange")) == 0
 }
+
+// Nothing is drawn here, so it can try every setting of the controls.
+test "every stack that the controls allow can be built and counted" {
+  set_time_limit(120s)
+  shape_name = each(Form.all)
+  for rows in least_side..=most_side {
+    shape = shape_of(shape_name, u8(rows))
+    whole = shape.places().size
+    for percent in 0..=60 by 5 {
+      expect Exhibit(stack_of(shape, percent)).count.total() == whole - whole * percent / 100
+    }
+  }
+}
