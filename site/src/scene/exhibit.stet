@@ -1,7 +1,7 @@
 // A stack that's been counted and made ready to draw. It's measured in oranges' radii.
 import ../rules/count { Count, Layer }
 import ../rules/day { Guess, Outcome }
-import ../rules/inside
+import ../rules/proofs/inside
 import ../rules/market { MarketNumber, Round }
 import ../rules/place { Packing, Place }
 import ../rules/shape { Shape }
@@ -80,6 +80,7 @@ pub fn Exhibit.new(stack: Stack) -> Exhibit {
   // This is the answer that the player is given.
   claim result.count.total() == stack.oranges.size
   claim if stack.is_tall() { result.count.seen > 0 and result.count.hidden > 0 }
+  claim result.shape == stack.shape and result.sold == stack.gaps().size
 
   // Every orange is drawn, in its own layer. So it's drawn just once, since each layer draws as
   // many as it holds.
@@ -122,6 +123,7 @@ pub fn Exhibit.new(stack: Stack) -> Exhibit {
 // What's recorded of a guess at this stack, which the score, the chart and the receipt all go by.
 pub fn Exhibit.outcome_of(self, guess: Guess) -> Outcome {
   claim result.seen == @count.seen and result.hidden == @count.hidden and result.guess == guess
+  claim result.form == @shape.form and result.is_part_sold == (@sold > 0)
 
   Outcome {
     form: @shape.form,

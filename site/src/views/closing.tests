@@ -18,6 +18,20 @@ test "the day ends with a receipt, a score and a challenge to copy" {
   expect tab.count(css("tbody tr")) == 10
   expect tab.texts(css("tbody tr:nth-child(6) td"))
     == ["6", "Square pyramid, partly sold", "98", "210", "308", "77", "25"]
+  expect tab.texts(css("tbody td:nth-child(2)")) == [
+    "Square pyramid",
+    "Triangular pyramid",
+    "Long ridge",
+    "Triangular pyramid",
+    "Corner steps",
+    "Square pyramid, partly sold",
+    "Long ridge",
+    "Corner wedge",
+    "Square pyramid, partly sold",
+    "Long ridge",
+  ]
+  expect tab.texts(css("tbody td:nth-child(5)"))
+    == ["30", "84", "115", "220", "286", "308", "555", "615", "492", "660"]
 
   tab.click("Challenge a friend")
   copied = tab.copied() else ""
@@ -37,4 +51,8 @@ test "a worse day doesn't replace the best score" {
   play(tab, [30, 1, 1, 1, 1, 1, 1, 1, 1, 1])
   tab.reload()
   expect figures(tab) == ["101 / 1000", "568"]
+
+  // A day that's over has no guesses to lose, so a link doesn't ask.
+  tab.visit("/?market=8")
+  expect tab.is_visible("Market 8") and tab.is_visible("Show the first stack")
 }

@@ -123,6 +123,7 @@ test "a partly sold heap's figures, labels and circles leave out its gaps, layer
     .filter(total => total > 0)
   expect totals.sum() == 308 and tab.count(css(".gap")) > 0
 
+  expect tab.texts(css(".panel h2")) == ["Square pyramid, partly sold"]
   expect figures(tab) == ["98", "210", "308", "1"]
   expect tab.count(css(".orange.painted")) == 98 and tab.count(css(".orange.ripe")) == 210
   labels = totals.map(total => "{total}")
@@ -146,5 +147,18 @@ test "each circle stands where its orange projects to, and the nearest is drawn 
     (x, y) = (number_in(tab, circle, "cx"), number_in(tab, circle, "cy"))
     expect (x - center.0).hypot(y - center.1) < 0.002
     expect number_in(tab, circle, "r") == 1.0
+  }
+}
+
+test "once the layers are laid out, each one's total stands just under it" {
+  tab = open_game()
+  tab.click("Back room")
+  tab.type("Take the stack apart", "100")
+  (layers, totals) = (tab.bounding_boxes(css(".layer")), tab.bounding_boxes(css(".layer-total")))
+  expect layers.size == 8 and totals.size == 8
+  for height, layer in layers {
+    total = totals[height]
+    expect (total.x + total.width / 2.0 - layer.x - layer.width / 2.0).abs() < 2.0
+    expect 0.0 < total.y + total.height / 2.0 - layer.y - layer.height < total.height
   }
 }

@@ -32,3 +32,10 @@ test "the sum under a layer comes to what that layer holds, whole or partly sold
     }
   }
 }
+
+test share {
+  -40 => "none"
+  0   => "none"
+  1   => "1%"
+  150 => "150%"
+}

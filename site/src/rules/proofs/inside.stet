@@ -1,9 +1,9 @@
 // Any stack of three layers or more has a skin and an inside, however much of it has been sold.
-import ./count { Layer, discs_of, shows }
-import ./place { Packing, Place }
-import ./shape { Form, Shape }
-import ./sight { Disc, disc_at }
-import ./stack { Stack, has_no_hollow }
+import ../count { Layer, discs_of, shows }
+import ../place { Packing, Place }
+import ../shape { Form, Shape }
+import ../sight { Disc, disc_at }
+import ../stack { Stack, has_no_hollow }
 
 // `layers` is the stack's count.
 pub proof fn has_skin_and_inside(stack: Stack, layers: [Layer]) {
