@@ -13,26 +13,30 @@ It's written in Stet, whose pages are experimental, and it has only been tried i
 
     stet run --watch    # serves it at http://127.0.0.1:8080
     stet test           # some of the tests need Chromium
+    stet test --scripts # also deals all 9,999 markets
     stet prove
     stet release        # writes the site to site/dist
 
 ## The rules that it keeps
 
-These are proved, for every stack that the code can make. A proof says nothing about a call that panics.
+These are proved, for every stack that the code can make. A proof says nothing about a call that panics. That none does is only tested, by dealing and counting every stack of every market, and every stack that the back room can build.
 
 - **Every orange rests on the table or on a full set of supports:** four in a square grid, and three in a triangular one. That those are the oranges that touch it from below is only tested.
 - **No stack has a secret hollow inside it.** Under any orange it's solid fruit, all the way to the table. Behind any orange, as far as the back of its layer, every place holds fruit or is a gap that shows. **The proof stops there, and doesn't cover the space between a corner stack's back and its crate.** That space is empty, and no orange in it could have a full set of supports.
-- **Fruit is missing only where the gap shows.** No orange that's left hides any gap, however many sales follow. What "hides" means is `hides_gap` in sight.stet: an orange in front covers the gap's middle, or nearly does. That this matches a real line of sight is only tested, by casting rays through space.
-- **The answer is the exact count.** The layers add up to the number of oranges in the stack, and so does the fruit in view plus the fruit that's hidden.
+- **Fruit is missing only where the gap shows.** No orange that's left hides any gap, however many sales follow. What "hides" means is `hides_gap` in sight.stet: an orange in front covers the gap's middle, or comes within a fifth of its radius of doing so. That this matches a real line of sight is only tested, by casting rays through space.
+- **The answer is the exact count.** Each layer's figure is the number of oranges at that height, with no gap counted. When a count ends it has every layer, and the fruit in view plus the fruit that's hidden is the number in the stack. A guess is recorded against those same figures.
+- **What's drawn is what's counted.** Each layer's list of things to draw has each of its oranges just once, from back to front, at the spot where the rules of sight put it. Anything else in the list is marked as a gap, and is one. The proofs stop at those lists and figures. That the page turns them into circles, labels, "By layers" and "= Counted" is only tested, and so are their scale and where the layers move to.
+- **An orange is counted as in view** just when at least a tenth of 145 points on its face aren't covered by fruit in front. That this matches the screen is only tested, against the circles that Chromium draws.
 
 So are these, which are about the game.
 
+- Every stack of every market shows some fruit, hides some and holds at most 9,999, so any guess at it can be recorded. None is more than half sold, and the first four are whole and stand in no corner.
 - A day has at most ten rounds, and each takes one look and then one guess. That the page keeps to this across reloads and tabs is only tested.
-- Only the exact answer earns 100 points, and a nearer guess from the same side never earns less.
+- A guess earns the percentage that's given above, rounded down. Only the exact answer earns 100 points, and a nearer guess from the same side never earns less. Recording a guess changes the best score only if that ends a day which beats it.
 - From the third stack on there's a verdict, which keeps to the limits in the table below. The overall figure is a median. How the medians are rounded, and which stacks make the two halves, is only tested.
 - Someone who's always right is told so, and someone who never guesses more than was in view is told that they count the skin. Nobody is told that they imagine fruit unless a guess was too high, or that they miss the inside unless one was too low.
 
-The rest is only tested. That includes which oranges are in view, which is checked against the circles that Chromium draws, and all that the page shows: the stack, its count, the chart and the receipt.
+The rest is only tested. That includes the shapes themselves, the five seconds, and all that the page shows: the stack, its count, the chart, the verdict's words and the receipt. A guess's range, and a saved day's, are checked as the page runs.
 
 ## Where the brief was silent
 
@@ -54,6 +58,7 @@ The rest is only tested. That includes which oranges are in view, which is check
 | In site/src | |
 |-|-|
 | rules/ | Stacks, sight, counting, the day and the verdict. Start with stack.stet |
+| rules/proofs/ | The longer lemmas. Nothing there runs in the page |
 | scene/ | Where things go in the picture, and when. It has no state |
 | views/ | The SVG and the HTML |
 | game.stet, invitation.stet | The game's state, and links to a market |
