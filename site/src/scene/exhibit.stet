@@ -227,10 +227,6 @@ fn slice_of(stack: Stack, layer: Layer) -> Slice {
       and fruit[i].is_in_place(stack.packing())
   }
 
-  prove every i, each in fruit {
-    marks.has(marks[i]) and is_listed(layer, each.place, each.kind)
-  }
-
   prove every place in layer.seen { marks.has(Mark { place, kind: :seen }) }
   prove every place in layer.hidden { marks.has(Mark { place, kind: :hidden }) }
   Slice {

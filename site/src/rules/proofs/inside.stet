@@ -34,14 +34,8 @@ proof fn shows_some(stack: Stack) {
   claim any orange in stack.oranges { shows(stack, orange) }
 
   discs = discs_of(stack)
-  prove stack.oranges.has(stack.oranges.keys()[0])
   front = foremost(discs)
   sight.foremost_shows(front, discs)
-  prove every orange in stack.oranges {
-    if disc_at(stack.packing(), orange) == front { shows(stack, orange) }
-  } by {
-    unfold shows(stack, orange)
-  }
 }
 
 spec fn foremost(discs: [Disc]) -> Disc {
@@ -74,7 +68,6 @@ proof fn hides_some(stack: Stack, peak: Place) {
   }
 
   sight.stays_hidden(middle, covers, disc, discs_of(stack))
-  prove not shows(stack, buried) by { unfold shows(stack, buried) }
 }
 
 // Each of the small pyramid's discs has one in the stack that lies the same way.
