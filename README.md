@@ -24,7 +24,7 @@ These are proved, for every stack that the code can make. A proof says nothing a
 - **Every orange rests on the table or on a full set of supports:** four in a square grid, and three in a triangular one. That those are the oranges that touch it from below is only tested.
 - **No stack has a secret hollow inside it.** Under any orange it's solid fruit, all the way to the table. Behind any orange, as far as the back of its layer, every place holds fruit or is a gap that shows. **The proof stops there, and doesn't cover the space between a corner stack's back and its crate.** That space is empty, and no orange in it could have a full set of supports.
 - **Fruit is missing only where the gap shows.** No orange that's left hides any gap, however many sales follow. What "hides" means is `hides_gap` in sight.stet: an orange in front covers the gap's middle, or comes within a fifth of its radius of doing so. That this matches a real line of sight is only tested, by casting rays through space.
-- **The answer is the exact count.** Each layer's figure is the number of oranges at that height, with no gap counted. When a count ends it has every layer, and the fruit in view plus the fruit that's hidden is the number in the stack. A guess is recorded against those same figures.
+- **The answer is the exact count.** Each layer's figure is the number of oranges at that height, with no gap counted. When a count ends it has every layer, and the fruit in view plus the fruit that's hidden is the number in the stack. A guess's outcome has those same figures. That the page asks about the stack on the stall, and lets each count reach its end, is only tested.
 - **What's drawn is what's counted.** Each layer's list of things to draw has each of its oranges just once, from back to front, at the spot where the rules of sight put it. Anything else in the list is marked as a gap, and is one. The proofs stop at those lists and figures. That the page turns them into circles, labels, "By layers" and "= Counted" is only tested, and so are their scale and where the layers move to.
 - **An orange is counted as in view** just when at least a tenth of 145 points on its face aren't covered by fruit in front. That this matches the screen is only tested, against the circles that Chromium draws.
 
