@@ -1,4 +1,7 @@
+import random
+import ../rules/customers
 import ../rules/shape { Form }
+import ../rules/stack { Stack }
 
 test "only a corner stack has a crate, whose sides meet one radius behind its first orange" {
   form = each(Form.all)
@@ -34,4 +37,24 @@ test "the largest wedge's crate doesn't wall in the empty space behind it" {
   oranges = shape.places()
   expect not oranges.has(behind) and oranges.any(it => sight.hides_gap(:square, it, behind))
   expect not is_in_crate(shape, behind, rim_of(shape) else panic("a wedge has a crate"))
+}
+
+// A player takes a crate to be full, except where they can see that it isn't.
+test "wherever a crate has room for an orange, there's either an orange or a gap that shows" {
+  shape = Shape { form: each(Form.all), side: u8(each(3..=18)) }
+  rim = rim_of(shape) else return
+  var stack = Stack(shape), rng = random.new(shape.side)
+  customers.serve(edit stack, each(0, 30, 60), edit rng)
+
+  side = Int(shape.side)
+  for layer in 0..side {
+    for row in -side..=side {
+      for column in -side..=side {
+        place = Place { layer, row, column }
+        if is_in_crate(shape, place, rim) and not stack.oranges.has(place) {
+          expect not stack.oranges.any(orange => sight.hides_gap(stack.packing(), orange, place))
+        }
+      }
+    }
+  }
 }
