@@ -7,7 +7,7 @@ A guessing game in a web page. A grocer's stack of oranges shows for five second
 - **Each market has a number,** and a link such as `/?market=7` gives a friend the same ten stacks. Your day and your best score are saved in the browser. A reload doesn't give you a second look.
 - **In the back room** you can build any of the shapes, sell some of it, and take it apart with no clock running.
 
-**An open question for the owner:** is the space behind a corner stack a "secret hollow"? Each layer stands half an orange further from the crate than the one below, which comes to four oranges at the top of the largest wedge, and the player can't see into most of that space. Filling it would take fruit that leans on a wall, so it's been left empty to keep the rule about supports.
+**An open question for the owner:** is a shallow crate enough of a corner? A stack with full supports slopes away from any wall, so a tall crate would hide a hollow. The other way is to let the walls hold fruit up, and fill a tall corner. That loosens the rule about supports, and changes two answers in every market: the largest wedge would hold 889 and not 615.
 
 It's written in Stet, whose pages are experimental, and it has only been tried in Chromium. It needs Node 22.15 or later.
 
@@ -22,7 +22,7 @@ It's written in Stet, whose pages are experimental, and it has only been tried i
 These are proved, for every stack that the code can make. A proof says nothing about a call that panics. That none does is only tested, by dealing and counting every stack of every market, and every stack that the back room can build.
 
 - **Every orange rests on the table or on a full set of supports:** four in a square grid, and three in a triangular one. That those are the oranges that touch it from below is only tested.
-- **No stack has a secret hollow inside it.** Under any orange it's solid fruit, all the way to the table. Behind any orange, as far as the back of its layer, every place holds fruit or is a gap that shows. **The proof stops there, and doesn't cover the space between a corner stack's back and its crate.** That space is empty, and no orange in it could have a full set of supports.
+- **No stack has a secret hollow inside it.** Under any orange it's solid fruit, all the way to the table. Behind any orange, as far as the back of its layer, every place holds fruit or is a gap that shows. Further back than that, no orange could have a full set of supports. That a corner stack's crate is too low to wall any of that space in is only tested, at every size.
 - **Fruit is missing only where the gap shows.** No orange that's left hides any gap, however many sales follow. What "hides" means is `hides_gap` in sight.stet: an orange in front covers the gap's middle, or comes within a fifth of its radius of doing so. That this matches a real line of sight is only tested, by casting rays through space.
 - **The answer is the exact count.** Each layer's figure is the number of oranges at that height, with no gap counted. When a count ends it has every layer, and the fruit in view plus the fruit that's hidden is the number in the stack. A guess's outcome has those same figures. That the page asks about the stack on the stall, and lets each count reach its end, is only tested.
 - **What's drawn is what's counted.** Each layer's list of things to draw has each of its oranges just once, from back to front, at the spot where the rules of sight put it. Anything else in the list is marked as a gap, and is one. The proofs stop at those lists and figures. That the page turns them into circles, labels, "By layers" and "= Counted" is only tested, and so are their scale and where the layers move to.
@@ -40,7 +40,7 @@ The rest is only tested. That includes the shapes themselves, the five seconds, 
 
 ## Where the brief was silent
 
-- **A wall bears no weight.** An orange that was wedged against one wouldn't have a full set of supports. So in a corner only the bottom layer touches the crate, and each layer above sits as far back as its supports allow, which makes the stack lean toward the corner.
+- **A wall bears no weight.** An orange that was wedged against one wouldn't have a full set of supports. So in a corner only the bottom layer touches the crate, and each layer above sits as far back as its supports allow, which makes the stack lean toward the corner. The crate is shallow, so what's behind the stack is open air, as it is behind a pyramid.
 - **An orange is in view** if about a tenth of its face shows, or more. A glint through a crack counts as hidden.
 - **The verdict** goes by how much of the hidden fruit your median guess allows for, in all the stacks and in the smaller and the larger half. With an odd number of stacks the middle one is in neither half, and of two that hold as many the earlier counts as the smaller. Percentages are rounded toward zero, and the first row that fits wins.
 

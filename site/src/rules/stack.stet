@@ -105,8 +105,8 @@ pub proof fn has_no_hollow_behind(stack: Stack, front: Place, behind: Place) {
       and every orange in stack.oranges { not hides_gap(stack.packing(), orange, behind) })
 }
 
-// Those two stop at the back of each layer. Between that and a crate there's empty space, where no
-// orange could have a full set of supports.
+// Those two stop at the back of each layer. Behind that it's open air, where no orange could have a
+// full set of supports.
 pub proof fn nothing_rests_further_back(stack: Stack, place: Place) {
   require place.layer > 0 and (place.row < 0 or place.column < 0)
 

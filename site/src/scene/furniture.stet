@@ -7,8 +7,11 @@ import ./geometry { Point }
 // An orange's center is one radius above the table.
 const table_level = -1.0
 
-const slat_height = 1.5
-const slat_pitch = 1.75
+// A crate's rim has to be lower than the bottom of the third layer. That's the first layer with
+// room for an orange behind it, and a side that reached it would wall in a hollow.
+const slats_a_side = 2
+const slat_height = 1.3
+const slat_pitch = 1.5
 
 pub data Furniture { mat: List<Point>, slats: List<Slat> }
 pub data Slat { corners: List<Point>, is_shaded: Bool }
@@ -46,13 +49,12 @@ fn footprint(shape: Shape) -> List<(F64, F64)> {
   }
 }
 
-// The two sides touch the bottom layer and bear no weight. They're just tall enough for their
-// corner to show above the stack.
+// The two sides touch the bottom layer and bear no weight.
 fn crate_corner(shape: Shape) -> List<Slat> {
   reach = 2.0 * F64(shape.side) + 1.2
   var slats = List<Slat>()
   for (x, y) in [(reach, -1.0), (-1.0, reach)] {
-    for level in 0..=Int(shape.side) / 3 {
+    for level in 0..slats_a_side {
       low = table_level + slat_pitch * F64(level)
       high = low + slat_height
       corners: List<Point> = [
