@@ -1,4 +1,4 @@
-import test_tabs { css, role, wait }
+import test_tabs { css, open_tab, role, wait }
 import ./helpers { answer, figures, guess, open_game, play }
 
 with test_tabs
@@ -93,4 +93,34 @@ test "a tab that's counting follows another to a new market" {
   second.click("Leave this market")
   wait(1s)
   expect first.is_visible("Show the first stack") and first.count(css(".bar")) == 0
+}
+
+test "a link that was opened twice doesn't wipe the day that it has already begun" {
+  play(open_game(), [30])
+  (first, second) = (open_game("/?market=8"), open_game("/?market=8"))
+  first.click("Leave this market")
+  play(first, [30, 30])
+  second.click("Leave this market")
+  expect first.is_visible("Market 8") and first.count(css(".bar")) == 2
+  expect second.count(role(:dialog)) == 0 and second.is_visible("Show stack 3")
+}
+
+test "a tab that slept through another's guesses asks before it throws them away" {
+  tab = open_game()
+  elsewhere = open_tab("/?market=8", browser: "other")
+  play(elsewhere, [30])
+  tab.store(:local, "day", elsewhere.stored(:local, "day"), is_heard: false)
+  tab.click("New market")
+  expect tab.is_visible("Your guesses at market 8 will be lost.")
+  tab.click("Stay")
+  expect tab.is_visible("Show stack 2")
+}
+
+test "a new market asks during the last count, before the day's receipt has been seen" {
+  tab = open_game()
+  play(tab, [30, 30, 30, 30, 30, 30, 30, 30, 30])
+  tab.click("Next stack")
+  guess(tab, 30)
+  tab.click("New market")
+  expect tab.is_visible("Your guesses at market 7 will be lost.")
 }
