@@ -1,4 +1,4 @@
-import test_tabs { css, open_tab, role, wait }
+import test_tabs { BrowserTab, css, open_tab, role, wait }
 import ./helpers { answer, figures, guess, open_game, play }
 
 with test_tabs
@@ -123,4 +123,70 @@ test "a new market asks during the last count, before the day's receipt has been
   guess(tab, 30)
   tab.click("New market")
   expect tab.is_visible("Your guesses at market 7 will be lost.")
+}
+
+type Move = make_a_guess | new_market | follow_link
+
+// A tab that's asking a question gets `would_leave` as its answer. Any other makes the move.
+data Turn { is_second_tab: Bool, move: Move, would_leave: Bool }
+
+// There are too few turns to finish a day, which would leave nothing to ask about.
+type Turns = List<Turn> where it.size <= 8
+
+fn is_asking(tab: BrowserTab) -> Bool { tab.count(role(:dialog)) > 0 }
+
+fn take_turn(tab: BrowserTab, turn: Turn) {
+  match turn.move {
+    _ if is_asking(tab) => tab.click(if turn.would_leave { "Leave this market" } else { "Stay" })
+    :new_market => tab.click("New market")
+    :follow_link => tab.visit("/?market=8")
+    :make_a_guess => {
+      tab.click(css(".panel .primary"))
+      answer(tab, 30)
+    }
+  }
+}
+
+test "whatever two tabs do, guesses go just when the player agrees to lose those very guesses" (
+  turns: Turns,
+) {
+  set_time_limit(120s)
+  tabs = [open_game(), open_game("/")]
+  play(tabs[0], [30])
+  tabs[0].click("New market")
+
+  // This is the saved day that each tab's question was about.
+  var asked_about = [tabs[0].stored(:local, "day"), none]
+  for turn in turns {
+    which = if turn.is_second_tab { 1 } else { 0 }
+    tab = tabs[which]
+    (day_before, guesses_before) = (tab.stored(:local, "day"), tab.count(css(".bar")))
+    agrees = is_asking(tab) and turn.would_leave and asked_about[which] == day_before
+    take_turn(tab, turn)
+    expect (tab.count(css(".bar")) < guesses_before) == agrees
+    asked_about[which] = tab.stored(:local, "day")
+  }
+}
+
+fn expect_to_be_asked(tab: BrowserTab) {
+  tab.click("New market")
+  expect tab.is_visible("Your guesses at market 7 will be lost.")
+  tab.click("Stay")
+}
+
+test "a new market asks at every moment from the first guess until the receipt, and not then" {
+  set_time_limit(120s)
+  tab = open_game()
+  tab.click("Show the first stack")
+  for round in 1..=10 {
+    if round > 1 { expect_to_be_asked(tab) }
+    guess(tab, 30)
+    expect_to_be_asked(tab)
+    tab.click("Skip the count")
+    expect_to_be_asked(tab)
+    tab.click(if round < 10 { "Next stack" } else { "See your day" })
+  }
+
+  tab.click("New market")
+  expect not is_asking(tab) and tab.is_visible("Show the first stack")
 }
