@@ -4,7 +4,7 @@ A guessing game in a web page. A grocer's stack of oranges shows for five second
 
 - **A day at the market** is ten stacks: pyramids, ridges, stacks that lean into the corner of a crate, and heaps that are up to half sold. Type a guess and press Enter. After a count, a slider puts the stack back together.
 - **A guess earns** up to 100 points. That's the smaller of your guess and the answer, as a percentage of the larger.
-- **Each market has a number,** and a link such as `/?market=7` gives a friend the same ten stacks. Your day and your best score are saved in the browser. A reload doesn't give you a second look.
+- **Each market has a number,** and a link such as `/?market=7` gives a friend the same ten stacks. Your day and your best score are saved in the browser. A reload doesn't give you a second look. From your first guess until the receipt, you're asked before another market takes the day's place.
 - **In the back room** you can build any of the shapes, sell some of it, and take it apart with no clock running.
 
 **An open question for the owner:** is a shallow crate enough of a corner? A stack with full supports slopes away from any wall, so a tall crate would hide a hollow. The other way is to let the walls hold fruit up, and fill a tall corner. That loosens the rule about supports, and changes two answers in every market: the largest wedge would hold 889 and not 615.
@@ -32,6 +32,7 @@ So are these, which are about the game.
 
 - Every stack of every market shows some fruit, hides some and holds at most 9,999, so any guess at it can be recorded. None is more than half sold, and the first four are whole and stand in no corner.
 - A day has at most ten rounds, and each takes one look and then one guess. That the page keeps to this across reloads and tabs is only tested.
+- A new day replaces only the day that the tab knew of, and keeps the best score. That the player is asked first is only tested.
 - A guess earns the percentage that's given above, rounded down. Only the exact answer earns 100 points, and a nearer guess from the same side never earns less. Recording a guess changes the best score only if that ends a day which beats it.
 - From the third stack on there's a verdict, which keeps to the limits in the table below. The overall figure is a median. How the medians are rounded, and which stacks make the two halves, is only tested.
 - Someone who's always right is told so, and someone who never guesses more than was in view is told that they count the skin. Nobody is told that they imagine fruit unless a guess was too high, or that they miss the inside unless one was too low.

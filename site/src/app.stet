@@ -52,7 +52,7 @@ view MarketSwitch() {
     class="ghost icon"
     aria-label="New market"
     data-tip="New market"
-    on.click={if await invitation.may_leave_for("Go to a new market?") { game.begin_new_day() }}
+    on.click={await invitation.go_to_new_market()}
   >
     <Icon name={icons.refresh_cw}/>
   </button>

@@ -56,15 +56,31 @@ pub live revealed = @day.outcomes[..@day.outcomes.size - if @phase == :counting 
 
 fn random_market() -> MarketNumber { 1 + Random.below(9999) }
 
-pub fn begin_day(number: MarketNumber) {
-  @step = :waiting
-  @saved.change(it => it.day = Day(number))
-}
-
-pub fn begin_new_day() {
+// Any market but today's.
+pub fn other_market() -> MarketNumber {
   var number = random_market()
   while number == @day.market { number = random_market() }
-  begin_day(number)
+  number
+}
+
+// Begins a day in place of `known`. If another tab has moved on from that, this one just catches
+// up.
+pub fn begin_day(number: MarketNumber, known: Day) {
+  @step = :waiting
+  @saved.change(it => it.begin(number, known))
+}
+
+fn Saved.begin(edit self, number: MarketNumber, known: Day) {
+  // No day is lost except the one that the player knew of, and nor is the best score.
+  claim if old @day == known {
+    @day.market == number and @day.outcomes.is_empty() and not @day.has_looked
+  } else {
+    @day == old @day
+  }
+
+  claim @best == old @best
+
+  if @day == known { @day = Day(number) }
 }
 
 // Shows the next stack, or the day's results if there isn't one.

@@ -1,3 +1,4 @@
+import random
 import test_tabs { BrowserTab, css, open_tab, role, wait }
 import ./helpers { answer, figures, guess, open_game, play }
 
@@ -50,6 +51,10 @@ test "the game goes on when nothing can be saved" {
   tab.set_storage_full(true)
   play(tab, [30, 84])
   expect tab.texts(css(".score")) == ["200 points"]
+
+  tab.click("New market")
+  tab.click("Leave this market")
+  expect not tab.is_visible("Market 7") and tab.is_visible("Show the first stack")
 }
 
 test "a saved day that makes no sense is ignored" {
@@ -127,17 +132,10 @@ test "a new market asks during the last count, before the day's receipt has been
 
 type Move = make_a_guess | new_market | follow_link
 
-// A tab that's asking a question gets `would_leave` as its answer. Any other makes the move.
-data Turn { is_second_tab: Bool, move: Move, would_leave: Bool }
-
-// There are too few turns to finish a day, which would leave nothing to ask about.
-type Turns = List<Turn> where it.size <= 8
-
 fn is_asking(tab: BrowserTab) -> Bool { tab.count(role(:dialog)) > 0 }
 
-fn take_turn(tab: BrowserTab, turn: Turn) {
-  match turn.move {
-    _ if is_asking(tab) => tab.click(if turn.would_leave { "Leave this market" } else { "Stay" })
+fn make_move(tab: BrowserTab, move: Move) {
+  match move {
     :new_market => tab.click("New market")
     :follow_link => tab.visit("/?market=8")
     :make_a_guess => {
@@ -147,23 +145,27 @@ fn take_turn(tab: BrowserTab, turn: Turn) {
   }
 }
 
-test "whatever two tabs do, guesses go just when the player agrees to lose those very guesses" (
-  turns: Turns,
-) {
+// Opening tabs is slow, so this takes a few long runs of turns in place of many short ones.
+test "whatever two tabs do, guesses go just when the player agrees to lose those very guesses" {
   set_time_limit(120s)
+  var rng = random.new(each(1..=4))
   tabs = [open_game(), open_game("/")]
-  play(tabs[0], [30])
-  tabs[0].click("New market")
 
   // This is the saved day that each tab's question was about.
-  var asked_about = [tabs[0].stored(:local, "day"), none]
-  for turn in turns {
-    which = if turn.is_second_tab { 1 } else { 0 }
+  var asked_about: List<Text?> = [none, none]
+  for _ in 0..40 {
+    which = rng.below(2)
     tab = tabs[which]
     (day_before, guesses_before) = (tab.stored(:local, "day"), tab.count(css(".bar")))
-    agrees = is_asking(tab) and turn.would_leave and asked_about[which] == day_before
-    take_turn(tab, turn)
-    expect (tab.count(css(".bar")) < guesses_before) == agrees
+    says_yes = is_asking(tab) and rng.below(3) > 0
+    if is_asking(tab) {
+      tab.click(if says_yes { "Leave this market" } else { "Stay" })
+    } else {
+      make_move(tab, Move.all[rng.below(Move.all.size)])
+    }
+
+    has_agreed = says_yes and asked_about[which] == day_before
+    expect (tab.count(css(".bar")) < guesses_before) == has_agreed
     asked_about[which] = tab.stored(:local, "day")
   }
 }

@@ -14,14 +14,23 @@ pub fn accept() {
 
   // The link is used once, so that a reload doesn't lead back to it from a later market.
   router.replace("/")
-  if number != game.day.market and await may_leave_for("Play market {number}?") {
-    game.begin_day(number)
+  await go_to(number, "Play market {number}?")
+}
+
+pub fn go_to_new_market() { await go_to(game.other_market(), "Go to a new market?") }
+
+// Another tab may move on while the question is open. It's then asked again, about the newer day.
+fn go_to(number: MarketNumber, question: Str) {
+  while game.day.market != number {
+    known = game.day
+    if not await may_leave(question) { return }
+    game.begin_day(number, known)
   }
 }
 
-// Asks before a day that's under way is thrown away.
-pub fn may_leave_for(question: Str) -> Bool {
-  if game.day.outcomes.is_empty() or game.day.round() is none { return true }
+// Asks before a day is thrown away, from its first guess until its receipt shows.
+fn may_leave(question: Str) -> Bool {
+  if game.day.outcomes.is_empty() or game.is_closed { return true }
   await dialog.confirm(
     question,
     detail: "Your guesses at market {game.day.market} will be lost.",
