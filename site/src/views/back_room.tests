@@ -59,3 +59,13 @@ test "every stack that the controls allow can be built and counted" {
     }
   }
 }
+
+test "a guess that's been typed is still there after a visit to the back room" {
+  tab = open_game()
+  tab.click("Show the first stack")
+  wait(7s)
+  tab.type("How many oranges?", "28")
+  tab.click("Back room")
+  tab.click("Market stall")
+  expect tab.value("How many oranges?") == "28"
+}
