@@ -1,4 +1,5 @@
-import test_tabs { css, wait }
+import test_tabs { BrowserTab, css, wait }
+import ../game { Phase }
 import ../helpers { figures, open_game }
 
 with test_tabs
@@ -68,4 +69,39 @@ test "a guess that's been typed is still there after a visit to the back room" {
   tab.click("Back room")
   tab.click("Market stall")
   expect tab.value("How many oranges?") == "28"
+}
+
+// All that the page shows, with what's in its fields and where its sliders stand.
+fn expect_to_return_to_the_same(tab: BrowserTab, from: Str, by_way_of: Str) {
+  before = tab.screen()
+  tab.click(by_way_of)
+  tab.click(from)
+  expect tab.screen() == before
+}
+
+test "each room is just as it was left, at every stage of a round" {
+  tab = open_game()
+  tab.click("Show the first stack")
+  stage = each(Phase.looking, Phase.guessing, Phase.counting, Phase.counted)
+  tab.type("How many oranges?", "28")
+  if stage != :looking { wait(7s) }
+  if stage is :counting | :counted { tab.click("Count them") }
+  if stage == :counted {
+    tab.click("Skip the count")
+    tab.type("Take the stack apart", "40")
+  }
+
+  expect_to_return_to_the_same(tab, "Market stall", "Back room")
+
+  tab.click("Back room")
+  for (control, setting) in [
+    ("Shape", "Long ridge"),
+    ("Rows", "4"),
+    ("Sold", "20"),
+    ("Take the stack apart", "40"),
+  ] {
+    tab.type(control, setting)
+  }
+
+  expect_to_return_to_the_same(tab, "Back room", "Market stall")
 }
