@@ -6,6 +6,15 @@ import ./closing { Closing }
 import ./tally { LayerSum, Tally }
 import ./words
 
+// It's kept out here so that it outlasts a visit to the back room.
+var guess: Guess? = none
+
+task clear_guess {
+  restart on game.day
+
+  @guess = none
+}
+
 pub view Panel() {
   <section class="card panel" aria-label="Your turn" tabindex="-1">
     match game.phase {
@@ -47,8 +56,6 @@ view StackHeading(number: Int) {
 }
 
 view Question() {
-  var guess: Guess? = none
-
   // A phone's keyboard would cover the stack, so there the field waits for the shutter.
   var has_keyboard = not Window.matches_media("(pointer: coarse)")
 

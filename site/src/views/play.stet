@@ -9,6 +9,16 @@ import ./scrubber { Scrubber }
 import ./stall { Countdown, Shutter, Stall }
 import ./words
 
+// Once a stack has been counted, the player can wind its count back and forth. This is kept out
+// here so that it outlasts a visit to the back room.
+var percent_apart = 100
+
+task reset_slider {
+  restart on game.day
+
+  @percent_apart = 100
+}
+
 pub view Play() {
   task keep_time {
     run while game.is_moving
@@ -36,16 +46,13 @@ pub view Play() {
     if game.is_closed {
       <Receipt outcomes={game.day.outcomes}/>
     } else {
-      <Stage key={game.day.outcomes.size}/>
+      <Stage/>
     }
     <div class="sidebar"><Panel/><Progress outcomes={game.revealed}/></div>
   </div>
 }
 
 view Stage() {
-  // Once a stack has been counted, the player can wind its count back and forth.
-  var percent_apart = 100
-
   live title = words.title_of(game.exhibit.shape.form, game.exhibit.sold > 0)
   live pose = match game.phase {
     :counting => timeline.pose_at(game.seconds, game.exhibit.slices.size)
