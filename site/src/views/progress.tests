@@ -76,3 +76,11 @@ test "each of the other habits is told in its own words" {
   expect evidence.starts_with("Your typical guess allows for {share}% of the hidden fruit.")
   expect evidence.ends_with(advice)
 }
+
+test "an earlier stack's figures can be read from the keyboard" {
+  tab = open_game()
+  play(tab, [20, 95])
+  tab.press("tab")
+  wait(1s)
+  expect tab.texts(role(:tooltip)) == ["16 in view + 14 hidden = 30. You said 20."]
+}
