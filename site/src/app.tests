@@ -1,4 +1,4 @@
-import test_tabs { BrowserTab, css, open_blank_tab, open_tab, wait }
+import test_tabs { BrowserTab, css, open_blank_tab, open_tab, role, wait }
 import ./helpers { answer, figures, guess, open_game, play }
 
 with test_tabs
@@ -132,4 +132,22 @@ test "a double click doesn't skip the count, the result or the day's receipt" {
   expect tab.is_visible("Exactly right!")
   click_twice(tab, "See your day")
   expect tab.is_visible("Closing time")
+}
+
+test "on every screen, Tab reaches each tooltip that the pointer can" {
+  set_time_limit(120s)
+  (rounds, button) = each((3, "Market stall"), (3, "Back room"), (10, "See your day"))
+  tab = open_game()
+  play(tab, List.filled(rounds, 30))
+  tab.click(button)
+  tab.focus(css("[role=tab][aria-selected=true]"))
+
+  var tips = Set<Text>()
+  for _ in 0..25 {
+    tab.press("tab")
+    wait(400ms)
+    for tip in tab.texts(role(:tooltip)) { tips.add(tip) }
+  }
+
+  expect tips.size == tab.count(css("[data-tip]")) and tips.size > rounds
 }
