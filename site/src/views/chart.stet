@@ -7,13 +7,21 @@ import ../scene/plot { Plot, area, chart_height, chart_width }
 pub view Chart(label: Str, names: [Int], bars: [Count], guesses: [Int] = [], current: Int? = none) {
   live scales = plot.plot_for(bars, guesses, names.size)
 
-  <svg class="chart" viewBox="0 0 {chart_width} {chart_height}" role="img" aria-label={label}>
+  <svg class="chart" viewBox="0 0 {chart_width} {chart_height}" role="group" aria-label={label}>
     for level in 0..=@scales.top by @scales.step {
       <path class="rule" d="M {area.left} {@scales.y(level)} H {area.right}"/>
-      <text class="level" x={area.left - 6.0} y={@scales.y(level) + 4.0}>{level}</text>
+      <text class="level" aria-hidden="true" x={area.left - 6.0} y={@scales.y(level) + 4.0}>
+        {level}
+      </text>
     }
     for slot, name in names key slot {
-      <text class="name" class.current={current == slot} x={@scales.x(slot)} y={area.bottom + 16.0}>
+      <text
+        class="name"
+        aria-hidden="true"
+        class.current={current == slot}
+        x={@scales.x(slot)}
+        y={area.bottom + 16.0}
+      >
         {name}
       </text>
     }
@@ -39,11 +47,15 @@ view Bar(scales: Plot, slot: Int, bar: Count, guess: Int?, is_faded: Bool) {
   live width = 0.7 * scales.slot_width()
   live left = scales.x(slot) - @width / 2.0
   live sum = "{bar.seen} in view + {bar.hidden} hidden = {bar.total()}"
+  live figures = if guess is some(number) { "{@sum}. You said {number}." } else { @sum }
 
   <g
     class="bar"
     class.faded={is_faded}
-    data-tip={if guess is some(number) { "{@sum}. You said {number}." } else { @sum }}
+    role="img"
+    tabindex="0"
+    aria-label={@figures}
+    data-tip={@figures}
   >
     <rect
       class="inside"

@@ -65,7 +65,7 @@ table advice_for(habit: Habit) -> Str {
   :over                        => "A pyramid fills only about a third of its box."
 }
 
-// What a screen reader says in place of the chart.
+// What a screen reader calls the chart.
 pub fn chart_in_words(outcomes: [Outcome]) -> Text {
   if outcomes.is_empty() { return "An empty chart" }
   rounds = outcomes.map(it => "{it.guess} for {it.total()}, with {it.seen} in view")
