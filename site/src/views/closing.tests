@@ -1,4 +1,4 @@
-import test_tabs { css, wait }
+import test_tabs { BrowserTab, css, wait }
 import ../helpers { answer, figures, open_game, play }
 
 with test_tabs
@@ -55,4 +55,20 @@ test "a worse day doesn't replace the best score" {
   // A day that's over has no guesses to lose, so a link doesn't ask.
   tab.visit("/?market=8")
   expect tab.is_visible("Market 8") and tab.is_visible("Show the first stack")
+}
+
+// How many pixels of the receipt's last column are out of sight.
+fn cut_off(tab: BrowserTab) -> F64 {
+  frame = tab.bounding_box(css(".receipt > :first-child"))
+  points = tab.bounding_box(css("tbody tr:first-child td:last-child"))
+  max(points.x + points.width - frame.x - frame.width, 0.0)
+}
+
+test "the receipt's points aren't cut off on a short laptop" {
+  set_time_limit(120s)
+  tab = open_game()
+  play(tab, guesses)
+  tab.click("See your day")
+  tab.resize(1366, 595)
+  expect cut_off(tab) < 1.0
 }
