@@ -72,3 +72,14 @@ test "the receipt's points aren't cut off on a short laptop" {
   tab.resize(1366, 595)
   expect cut_off(tab) < 1.0
 }
+
+test "the whole receipt is in sight at every width, from a small phone's up" {
+  set_time_limit(120s)
+  tab = open_game()
+  play(tab, [30, 9999, 230, 220, 143, 77, 111, 205, 984, 600])
+  tab.click("See your day")
+  for width in 320..=1400 by 12 {
+    tab.resize(width, 900)
+    expect cut_off(tab) < 1.0 and not tab.overflows_horizontally(css("html"))
+  }
+}
