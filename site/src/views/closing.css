@@ -4,7 +4,7 @@
 dd small { color: var(--muted-foreground); font-size: 1.1rem; }
 
 /* A narrow receipt leaves out the number, the skin and the inside, which the chart shows. */
-@container (max-width: 40rem) {
+@container (max-width: 43rem) {
   .receipt :global(tr > :is(:nth-child(1), :nth-child(3), :nth-child(4))) { display: none; }
   .receipt :global(tr > *) { min-width: 0; padding-inline: 0.15rem; font-size: 0.85rem; }
 }
