@@ -33,8 +33,8 @@ So are these, which are about the game.
 - Every stack of every market shows some fruit, hides some and holds at most 9,999, so any guess at it can be recorded. None is more than half sold, and the first four are whole and stand in no corner.
 - A day has at most ten rounds, and each takes one look and then one guess. That the page keeps to this across reloads and tabs is only tested.
 - A new day replaces only the day that the tab knew of, and keeps the best score. That the player is asked first is only tested.
-- A guess earns the percentage that's given above, rounded down. Only the exact answer earns 100 points, and a nearer guess from the same side never earns less. Recording a guess changes the best score only if that ends a day which beats it.
-- From the third stack on there's a verdict, which keeps to the limits in the table below. The overall figure is a median. How the medians are rounded, and which stacks make the two halves, is only tested.
+- A guess earns the percentage that's given above, rounded down, and the day's score goes up by just that much. Only the exact answer earns 100 points, and a nearer guess from the same side never earns less. Recording a guess changes the best score only if that ends a day which beats it.
+- From the third stack on there's a verdict, which keeps to the limits in the table below. The overall figure is a median of the shares of hidden fruit that the guesses allow for. How the shares and the medians are rounded, and which stacks make the two halves, is only tested.
 - Someone who's always right is told so, and someone who never guesses more than was in view is told that they count the skin. Nobody is told that they imagine fruit unless a guess was too high, or that they miss the inside unless one was too low.
 
 The rest is only tested. That includes the shapes themselves, the five seconds, and all that the page shows: the stack, its count, the chart, the verdict's words and the receipt. A guess's range, and a saved day's, are checked as the page runs.

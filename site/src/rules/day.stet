@@ -70,6 +70,7 @@ pub fn Day.answer(edit self, outcome: Outcome) -> Bool {
   claim result == old @has_looked
   claim @outcomes == if result { old @outcomes + [outcome] } else { old @outcomes }
   claim not @has_looked and @market == old @market
+  claim @points() == old @points() + if result { outcome.points() } else { 0 }
 
   if not @has_looked { return false }
   @outcomes.push(outcome)

@@ -17,6 +17,10 @@ pub fn inside_percent(outcome: Outcome) -> Int {
   claim if outcome.guess <= outcome.total() { result <= 100 }
   claim if outcome.guess >= outcome.total() { result >= 100 }
 
+  // In between and beyond, it's less than one percent from the true share.
+  spec allowed_for = outcome.guess - outcome.seen
+  claim (result - 1) * outcome.hidden < 100 * allowed_for < (result + 1) * outcome.hidden
+
   100 * (outcome.guess - outcome.seen) / outcome.hidden
 }
 
