@@ -1,13 +1,18 @@
 # Count the Hidden Oranges
 
-A guessing game in a web page. A grocer's stack of oranges shows for five seconds, and you guess how many it holds. The fruit that was in view is then painted blue, and the stack lifts apart and is counted layer by layer. A running chart sets your guesses against each stack's skin and inside, and says which you've been counting.
+A guessing game in a web page. A grocer's stack of oranges shows for five seconds, and you guess how many it holds. The fruit that was in view is then painted blue, and the stack lifts apart and is counted layer by layer. A running chart sets your guesses against each stack's skin and inside, and says which you've been counting. Point at a bar, or Tab to it, for its figures.
 
 - **A day at the market** is ten stacks: pyramids, ridges, stacks that lean into the corner of a crate, and heaps that are up to half sold. Type a guess and press Enter. After a count, a slider puts the stack back together.
 - **A guess earns** up to 100 points. That's the smaller of your guess and the answer, as a percentage of the larger.
-- **Each market has a number,** and a link such as `/?market=7` gives a friend the same ten stacks. Your day and your best score are saved in the browser. A reload doesn't give you a second look. From your first guess until the receipt, you're asked before another market takes the day's place.
+- **Each market has a number,** and a link such as `/?market=7` gives a friend the same ten stacks. Your day and your best score are saved in the browser. A reload doesn't give you a second look, or keep a guess that you've only typed. From your first guess until the receipt, you're asked before another market takes the day's place.
 - **In the back room** you can build any of the shapes, sell some of it, and take it apart with no clock running.
 
-**An open question for the owner:** is a shallow crate enough of a corner? A stack with full supports slopes away from any wall, so a tall crate would hide a hollow. The other way is to let the walls hold fruit up, and fill a tall corner. That loosens the rule about supports, and changes two answers in every market: the largest wedge would hold 889 and not 615.
+**Open questions for the owner**
+
+- **Is a shallow crate enough of a corner?** A stack with full supports slopes away from any wall, so a tall crate would hide a hollow. The other way is to let the walls hold fruit up, and fill a tall corner. That loosens the rule about supports, and changes two answers in every market: the largest wedge would hold 889 and not 615.
+- **Should one slip be able to decide an early verdict?** Until the sixth stack, each half has only one or two guesses. Three exact answers and then 22 for 220 gets "The inside outgrows you". That verdict could wait for six stacks.
+- **Should the best score be harder to cheat?** While a guess is open, the back room can build many of the whole stacks and count them. A link also replays a market whose answers are known. The back room could close during a guess, and a replay could go unscored.
+- **Should the look wait for "Go to a new market?"** It waits for a hidden tab and for the back room, but runs on behind that question, so "Stay" may come too late. The shutter could come down and the clock stop.
 
 It's written in Stet, whose pages are experimental, and it has only been tried in Chromium. It needs Node 22.15 or later.
 

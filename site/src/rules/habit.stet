@@ -5,8 +5,8 @@ pub const rounds_needed = 3
 
 pub type Habit = skin | outgrown | short | whole | scattered | over
 
-// Each figure is a median of `inside_percent`, so that one wild guess doesn't decide it. `small`
-// and `large` are for the smaller and the larger half of the stacks.
+// Each figure is a median of `inside_percent`. `small` and `large` are for the smaller and the
+// larger half of the stacks, so one wild guess can decide them until there are six stacks.
 pub data Reading { habit: Habit, overall: Int, small: Int, large: Int }
 
 // How much of the hidden fruit a guess allows for. It's 0 for a guess of just the fruit in view,
