@@ -192,3 +192,11 @@ test "a new market asks at every moment from the first guess until the receipt, 
   tab.click("New market")
   expect not is_asking(tab) and tab.is_visible("Show the first stack")
 }
+
+test "a new market begins even if what's saved was erased or spoiled while the tab slept" {
+  tab = open_game()
+  tab.store(:local, "day", each(none, "oranges"), is_heard: false)
+  tab.set_storage_full(each(false, true))
+  tab.click("New market")
+  expect not tab.is_visible("Market 7") and tab.is_visible("Show the first stack")
+}
