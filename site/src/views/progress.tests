@@ -84,3 +84,44 @@ test "an earlier stack's figures can be read from the keyboard" {
   wait(1s)
   expect tab.texts(role(:tooltip)) == ["16 in view + 14 hidden = 30. You said 20."]
 }
+
+test "one slip after three exact guesses doesn't change the verdict, then or at the next stack" {
+  tab = open_game()
+  play(tab, [30, 84, 115, 22])
+  expect tab.texts(css(".verdict")) == ["You see right through them"]
+  expect tab.texts(css(".score")) == ["310 points"]
+  expect tab.has_text(css(".evidence"), "Your typical guess allows for 100% of the hidden fruit.")
+
+  tab.click("Next stack")
+  answer(tab, 286)
+  expect tab.texts(css(".verdict")) == ["You see right through them"]
+  expect tab.texts(css(".score")) == ["410 points"]
+}
+
+test "one slip in either half doesn't make it seem that the inside outgrows the player" {
+  (guesses, verdict, points, share) = each(
+    ([30, 84, 11], "You see right through them", 209, 100),
+    ([300, 66, 80, 160], "You sell the inside short", 229, 50),
+  )
+
+  tab = open_game()
+  play(tab, guesses)
+  expect tab.texts(css(".verdict")) == [verdict]
+  expect tab.texts(css(".score")) == ["{points} points"]
+  expect tab.has_text(
+    css(".evidence"),
+    "Your typical guess allows for {share}% of the hidden fruit.",
+  )
+}
+
+test "two guesses that keep up and two that fall behind are a habit, after four stacks or five" {
+  (guesses, points, large) = each(([30, 84, 80, 160], 341, 50), ([30, 84, 115, 160, 200], 441, 48))
+
+  tab = open_game()
+  play(tab, guesses)
+  expect tab.texts(css(".verdict")) == ["The inside outgrows you"]
+  expect tab.texts(css(".score")) == ["{points} points"]
+  expect tab.texts(css(".evidence")) == [
+    "You allow for 100% of the hidden fruit in the smaller stacks, but {large}% of it in the larger ones.",
+  ]
+}
