@@ -42,9 +42,16 @@ pub fn reading_of(outcomes: [Outcome]) -> Reading? {
   claim if result is some(reading) { is_earned(reading, median(outcomes.map(it => it.points()))) }
   claim if result is some(reading) { is_middle(reading.overall, outcomes.map(inside_percent)) }
 
-  // Someone who's always right is never told that they have a fault.
-  claim if result is some(reading) and outcomes.all(it => it.guess == it.total()) {
+  // Someone who's always right, or wrong just once by any amount, is never told that they have a
+  // fault.
+  claim if result is some(reading) and outcomes.count(it => it.guess != it.total()) <= 1 {
     reading.habit == :whole
+  }
+
+  // Nobody is told that the inside outgrows them for one low guess, or for one high one.
+  claim if result is some(reading) and reading.habit == :outgrown {
+    outcomes.count(it => 100 * (it.guess - it.seen) < 70 * it.hidden) >= 2
+      and outcomes.count(it => 100 * (it.guess - it.seen) >= 70 * it.hidden) >= 2
   }
 
   // Someone who never guesses more than was in view is always told that they count the skin.
