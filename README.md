@@ -10,7 +10,6 @@ A guessing game in a web page. A grocer's stack of oranges shows for five second
 **Open questions for the owner**
 
 - **Is a shallow crate enough of a corner?** A stack with full supports slopes away from any wall, so a tall crate would hide a hollow. The other way is to let the walls hold fruit up, and fill a tall corner. That loosens the rule about supports, and changes two answers in every market: the largest wedge would hold 889 and not 615.
-- **Should one slip be able to decide an early verdict?** Until the sixth stack, each half has only one or two guesses. Three exact answers and then 22 for 220 gets "The inside outgrows you". That verdict could wait for six stacks.
 - **Should the best score be harder to cheat?** While a guess is open, the back room can build many of the whole stacks and count them. A link also replays a market whose answers are known. The back room could close during a guess, and a replay could go unscored.
 - **Should the look wait for "Go to a new market?"** It waits for a hidden tab and for the back room, but runs on behind that question, so "Stay" may come too late. The shutter could come down and the clock stop.
 
@@ -40,7 +39,8 @@ So are these, which are about the game.
 - A new day replaces only the day that the tab knew of, and keeps the best score. That the player is asked first is only tested.
 - A guess earns the percentage that's given above, rounded down, and the day's score goes up by just that much. Only the exact answer earns 100 points, and a nearer guess from the same side never earns less. Recording a guess changes the best score only if that ends a day which beats it.
 - From the third stack on there's a verdict, which keeps to the limits in the table below. The overall figure is a median of the shares of hidden fruit that the guesses allow for. How the shares and the medians are rounded, and which stacks make the two halves, is only tested.
-- Someone who's always right is told so, and someone who never guesses more than was in view is told that they count the skin. Nobody is told that they imagine fruit unless a guess was too high, or that they miss the inside unless one was too low.
+- Someone whose guesses are all exact, or all but one, is told "You see right through them", however wild the one is. "The inside outgrows you" takes two guesses that keep up and two that fall behind, so it never comes after just three stacks.
+- Someone who never guesses more than was in view is told that they count the skin. Nobody is told that they imagine fruit unless a guess was too high, or that they miss the inside unless one was too low.
 
 The rest is only tested. That includes the shapes themselves, the five seconds, and all that the page shows: the stack, its count, the chart, the verdict's words and the receipt. A guess's range, and a saved day's, are checked as the page runs.
 
@@ -54,7 +54,7 @@ The rest is only tested. That includes the shapes themselves, the five seconds, 
 |-|-|
 | 25% or less | You count the skin |
 | more than 125% | You imagine extra fruit |
-| 70% or more in the smaller half, and in the larger half less than 70% and at least 20 less than in the smaller | The inside outgrows you |
+| 70% or more in the smaller half, and in the larger half less than 70% and at least 20 less than in the smaller. Also, at least two guesses in the smaller half each allow for 70% or more, and at least two in the larger half each allow for less than 70% | The inside outgrows you |
 | less than 80% | You sell the inside short |
 | 80% to 125%, but the median score is under 80 points | Some high, some low |
 | 80% to 125% | You see right through them |

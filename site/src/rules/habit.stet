@@ -3,10 +3,13 @@ import ./day { Outcome }
 
 pub const rounds_needed = 3
 
+// A guess keeps up with a stack if it allows for this percentage of the hidden fruit, or more.
+const keeps_up = 70
+
 pub type Habit = skin | outgrown | short | whole | scattered | over
 
 // Each figure is a median of `inside_percent`. `small` and `large` are for the smaller and the
-// larger half of the stacks, so one wild guess can decide them until there are six stacks.
+// larger half of the stacks.
 pub data Reading { habit: Habit, overall: Int, small: Int, large: Int }
 
 // How much of the hidden fruit a guess allows for. It's 0 for a guess of just the fruit in view,
@@ -24,9 +27,32 @@ pub fn inside_percent(outcome: Outcome) -> Int {
   100 * (outcome.guess - outcome.seen) / outcome.hidden
 }
 
-// The verdicts' limits, as README.md gives them. `points` is what the median guess earned.
-spec fn is_earned(reading: Reading, points: Int) -> Bool {
-  falls_behind = reading.small >= 70 and reading.large <= 69 and reading.large <= reading.small - 20
+// What each guess allows for, from the smallest stack to the largest.
+fn percents_by_size(outcomes: [Outcome]) -> List<Int> {
+  claim is_permutation(result, outcomes.map(inside_percent))
+  claim result.count(it => it != 100) <= outcomes.count(it => it.guess != it.total())
+  claim result.count(it => it < 70)
+    == outcomes.count(it => 100 * (it.guess - it.seen) < 70 * it.hidden)
+  claim result.count(it => it >= 70)
+    == outcomes.count(it => 100 * (it.guess - it.seen) >= 70 * it.hidden)
+
+  claim if outcomes.all(it => it.guess <= it.seen) { result.all(it => it <= 0) }
+  claim if outcomes.all(it => it.guess <= it.total()) { result.all(it => it <= 100) }
+  claim if outcomes.all(it => it.guess >= it.total()) { result.all(it => it >= 100) }
+
+  outcomes.sorted_by(it => it.total()).map(inside_percent)
+}
+
+// The verdicts' limits, as README.md gives them. `percents` are in order of size, and `points` is
+// what the median guess earned.
+spec fn is_earned(reading: Reading, percents: [Int], points: Int) -> Bool {
+  half = percents.size / 2
+  falls_behind = reading.small >= 70
+    and reading.large <= 69
+    and reading.large <= reading.small - 20
+    and percents[..half].count(percent => percent >= 70) >= 2
+    and percents[percents.size - half..].count(percent => percent <= 69) >= 2
+
   match reading.habit {
     :skin => reading.overall <= 25
     :over => reading.overall >= 126
@@ -39,7 +65,10 @@ spec fn is_earned(reading: Reading, points: Int) -> Bool {
 
 pub fn reading_of(outcomes: [Outcome]) -> Reading? {
   claim (result is none) == (outcomes.size < 3)
-  claim if result is some(reading) { is_earned(reading, median(outcomes.map(it => it.points()))) }
+  claim if result is some(reading) {
+    is_earned(reading, percents_by_size(outcomes), median(outcomes.map(it => it.points())))
+  }
+
   claim if result is some(reading) { is_middle(reading.overall, outcomes.map(inside_percent)) }
 
   // Someone who's always right, or wrong just once by any amount, is never told that they have a
@@ -70,20 +99,30 @@ pub fn reading_of(outcomes: [Outcome]) -> Reading? {
   }
 
   if outcomes.size < rounds_needed { return none }
-  percents = outcomes.sorted_by(it => it.total()).map(inside_percent)
-  prove if outcomes.all(it => it.guess == it.total()) { percents.all(percent => percent == 100) }
-
+  percents = percents_by_size(outcomes)
   half = percents.size / 2
-  overall = median(percents)
-  (small, large) = (median(percents[..half]), median(percents[percents.size - half..]))
+  (smaller, larger) = (percents[..half], percents[percents.size - half..])
+  (overall, small, large) = (median(percents), median(smaller), median(larger))
   points = median(outcomes.map(it => it.points()))
-  Reading { habit: habit_for(overall, small, large, points), overall, small, large }
+
+  prove outcomes.map(it => it.points()).count(it => it != 100)
+    <= outcomes.count(it => it.guess != it.total())
+  prove larger.count(it => it < 70) <= percents.count(it => it < 70)
+  prove smaller.count(it => it >= 70) <= percents.count(it => it >= 70)
+  prove larger.count(it => it < 70) <= percents.count(it => it != 100)
+
+  // Until there are six stacks, one slip can decide a half's median. It takes two to make a habit.
+  is_repeated = smaller.count(it => it >= keeps_up) >= 2 and larger.count(it => it < keeps_up) >= 2
+  Reading { habit: habit_for(overall, small, large, is_repeated, points), overall, small, large }
 }
 
-fn habit_for(overall: Int, small: Int, large: Int, points: Int) -> Habit {
+fn habit_for(overall: Int, small: Int, large: Int, is_repeated: Bool, points: Int) -> Habit {
   if overall <= 25 { return :skin }
   if overall > 125 { return :over }
-  if small >= 70 and large < 70 and small - large >= 20 { return :outgrown }
+  if is_repeated and small >= keeps_up and large < keeps_up and small - large >= 20 {
+    return :outgrown
+  }
+
   if overall < 80 { return :short }
   if points < 80 { :scattered } else { :whole }
 }
@@ -98,6 +137,7 @@ fn median(numbers: [Int]) -> Int {
   require not numbers.is_empty()
   claim numbers.any(number => number <= result) and numbers.any(number => number >= result)
   claim is_middle(result, numbers)
+  claim if numbers.size >= 3 and numbers.count(number => number != 100) <= 1 { result == 100 }
 
   sorted = numbers.sorted()
   (sorted[(sorted.size - 1) / 2] + sorted[sorted.size / 2]) / 2

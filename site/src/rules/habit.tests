@@ -33,24 +33,26 @@ test "one wild guess doesn't change the reading" {
 
 // Each pair of rows stands on the two sides of one of README.md's limits.
 test habit_for {
-  25, 25, 25, 50    => :skin
-  26, 26, 26, 50    => :short
-  79, 79, 79, 90    => :short
-  80, 80, 80, 90    => :whole
-  125, 125, 125, 90 => :whole
-  126, 126, 126, 90 => :over
-  100, 100, 100, 79 => :scattered
-  100, 100, 100, 80 => :whole
-  50, 69, 30, 60    => :short
-  50, 70, 30, 60    => :outgrown
-  85, 100, 69, 90   => :outgrown
-  85, 100, 70, 90   => :whole
-  70, 79, 60, 80    => :short
-  70, 80, 60, 80    => :outgrown
-  25, 100, -50, 50  => :skin
-  26, 100, -48, 50  => :outgrown
-  125, 190, 60, 60  => :outgrown
-  126, 192, 60, 60  => :over
+  25, 25, 25, true, 50    => :skin
+  26, 26, 26, true, 50    => :short
+  79, 79, 79, true, 90    => :short
+  80, 80, 80, true, 90    => :whole
+  125, 125, 125, true, 90 => :whole
+  126, 126, 126, true, 90 => :over
+  100, 100, 100, true, 79 => :scattered
+  100, 100, 100, true, 80 => :whole
+  50, 69, 30, true, 60    => :short
+  50, 70, 30, true, 60    => :outgrown
+  85, 100, 69, true, 90   => :outgrown
+  85, 100, 70, true, 90   => :whole
+  70, 79, 60, true, 80    => :short
+  70, 80, 60, true, 80    => :outgrown
+  25, 100, -50, true, 50  => :skin
+  26, 100, -48, true, 50  => :outgrown
+  125, 190, 60, true, 60  => :outgrown
+  126, 192, 60, true, 60  => :over
+  75, 100, 50, true, 80   => :outgrown
+  75, 100, 50, false, 80  => :short
 }
 
 fn outcome_of(seen: Int, hidden: Int, guess: Int) -> Outcome {
@@ -74,7 +76,58 @@ test "with an odd number of stacks, the middle one is in neither half" {
 
 test "of two stacks that hold as many, the one that came first counts as the smaller" {
   outcomes = [outcome_of(50, 100, 150), outcome_of(50, 100, 100), outcome_of(50, 100, 80)]
-  expect reading_of(outcomes) == Reading { habit: :outgrown, overall: 50, small: 100, large: 30 }
+  expect reading_of(outcomes) == Reading { habit: :short, overall: 50, small: 100, large: 30 }
+}
+
+// The stacks get larger, and each guess allows for this percentage of the hidden fruit.
+fn habit_allowing(percents: [Int]) -> Habit? {
+  outcomes = List.filled_by(percents.size, i => outcome_of(50 + i, 100, 50 + i + percents[i]))
+  reading_of(outcomes)?.habit
+}
+
+// Being outgrown takes two guesses in each half, and the middle stack's is in neither.
+test habit_allowing {
+  [100, 50, 0]             => :short
+  [100, 70, 69, 0]         => :outgrown
+  [100, 69, 69, 0]         => :short
+  [100, 70, 70, 0]         => :short
+  [100, 70, 100, 69, 0]    => :outgrown
+  [100, 69, 100, 69, 0]    => :short
+  [100, 70, 0, 70, 0]      => :short
+  [100, 100, 100, 100, 0]  => :whole
+  [100, 70, 0, 100, 50, 0] => :outgrown
+}
+
+// README.md's table, for stacks that get larger. `guesses_needed` is for each half.
+fn plain_habit(percents: [Int], points: Int, guesses_needed: Int) -> Habit {
+  (smaller, larger) = (percents[..percents.size / 2], percents.reversed()[..percents.size / 2])
+  (overall, small, large) = (plain_median(percents), plain_median(smaller), plain_median(larger))
+  is_outgrown = small >= 70
+    and large < 70
+    and large <= small - 20
+    and smaller.filter(percent => percent >= 70).size >= guesses_needed
+    and larger.filter(percent => percent < 70).size >= guesses_needed
+  match overall {
+    _ if overall <= 25 => :skin
+    _ if overall > 125 => :over
+    _ if is_outgrown => :outgrown
+    _ if overall < 80 => :short
+    _ if points < 80 => :scattered
+    else => :whole
+  }
+}
+
+test "the verdict follows the table, and from six stacks on the halves' medians are enough" {
+  (stacks, choices) = (each(3..=8), [0, 69, 70, 180])
+  for pick in 0..choices.size.pow(stacks) {
+    percents = List.filled_by(stacks, i => choices[pick / choices.size.pow(i) % choices.size])
+    points = plain_median(
+      List.filled_by(stacks, i => outcome_of(50 + i, 100, 50 + i + percents[i]).points())
+    )
+    habit = habit_allowing(percents)
+    expect habit == plain_habit(percents, points, 2)
+    if stacks >= 6 { expect habit == plain_habit(percents, points, 0) }
+  }
 }
 
 // Strikes out the highest and the lowest until one or two are left.
