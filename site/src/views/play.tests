@@ -1,0 +1,80 @@
+import test_tabs { BrowserTab, css, wait }
+import ../helpers { figures, open_game, play }
+
+with test_tabs
+
+const times_up = "Time's up. Count the inside too."
+
+// The shutter has just gone up on market 7's second stack, which holds 84.
+fn open_second_look() -> BrowserTab {
+  tab = open_game()
+  tab.set_frame_rate(50)
+  play(tab, [30])
+  tab.click("Next stack")
+  wait(900ms)
+  tab
+}
+
+fn is_on_show(tab: BrowserTab) -> Bool {
+  tab.count(css(".shutter")) == 0 and tab.count(css(".orange")) > 0
+}
+
+fn is_shut_away(tab: BrowserTab) -> Bool {
+  tab.attribute(css(".shutter"), "transform") == "translate(0 0)" and tab.count(css(".orange")) == 0
+}
+
+fn expect_on_show_for(tab: BrowserTab, time: Duration) {
+  wait(time - 50ms)
+  expect is_on_show(tab)
+  wait(100ms)
+  expect not is_on_show(tab)
+  wait(300ms)
+  expect is_shut_away(tab) and tab.is_visible(times_up)
+}
+
+test "the look waits behind the shutter for the question, and Stay keeps its time and the guess" {
+  tab = open_second_look()
+  wait(1500ms)
+  expect tab.texts(css(".countdown text")) == ["4"]
+  tab.type("How many oranges?", "80")
+  tab.click("New market")
+  expect is_shut_away(tab)
+  wait(10s)
+  expect is_shut_away(tab) and tab.texts(css(".panel [role=status]")) == ["Have a good look."]
+
+  tab.click("Stay")
+  expect is_on_show(tab) and tab.texts(css(".countdown text")) == ["4"]
+  expect tab.value("How many oranges?") == "80"
+  wait(5s)
+  expect tab.is_visible(times_up)
+  tab.click("Count them")
+  tab.click("Skip the count")
+  expect figures(tab)[2..] == ["84", "80"] and tab.texts(css(".result")) == ["4 too few +95 points"]
+}
+
+test "a look that's been watched for a second three times over has two seconds left" {
+  tab = open_second_look()
+  for _ in 0..3 {
+    wait(1s)
+    tab.click("New market")
+    wait(10s)
+    tab.press("escape")
+  }
+
+  expect_on_show_for(tab, 2s)
+}
+
+test "Stay doesn't bring back a look that's over, and a new market's first look is whole" {
+  tab = open_second_look()
+  wait(6s)
+  tab.click("New market")
+  tab.click("Stay")
+  expect is_shut_away(tab) and tab.is_visible(times_up)
+  wait(1s)
+  expect is_shut_away(tab) and tab.is_visible(times_up)
+
+  tab.click("New market")
+  tab.click("Leave this market")
+  tab.click("Show the first stack")
+  expect_on_show_for(tab, 900ms + 5s)
+}
