@@ -1,3 +1,4 @@
+import random
 import test_tabs { BrowserTab, css, wait }
 import ../helpers { figures, open_game, play }
 
@@ -77,4 +78,54 @@ test "Stay doesn't bring back a look that's over, and a new market's first look 
   tab.click("Leave this market")
   tab.click("Show the first stack")
   expect_on_show_for(tab, 900ms + 5s)
+}
+
+type Break = stay | escape | back_room | question_in_back_room
+
+fn take_break(tab: BrowserTab, kind: Break, time: Duration) {
+  match kind {
+    :stay | :escape => {
+      tab.click("New market")
+      expect is_shut_away(tab)
+      wait(time)
+      expect is_shut_away(tab)
+      if kind == :stay { tab.click("Stay") } else { tab.press("escape") }
+    }
+    :back_room | :question_in_back_room => {
+      tab.click("Back room")
+      if kind == :question_in_back_room {
+        tab.click("New market")
+        tab.click("Stay")
+      }
+
+      wait(time)
+      tab.click("Market stall")
+    }
+  }
+}
+
+// The shutter is up 900 ms into a look, and takes 300 ms to come down after it.
+test "however often a look is broken off, the stack is on show for five seconds in all" {
+  set_time_limit(120s)
+  var rng = random.new(each(1..=3))
+  tab = open_game()
+  play(tab, [30])
+  tab.click("Next stack")
+
+  // It's odd, so it never lands on one of the limits below.
+  var watched = 1ms
+  wait(watched)
+  while watched < 7s {
+    take_break(tab, Break.all[rng.below(Break.all.size)], 1ms * rng.below(3000))
+    expect is_on_show(tab) == (900ms < watched < 900ms + 5s)
+    expect tab.is_visible(times_up) == (watched > 900ms + 5s + 300ms)
+    if is_on_show(tab) {
+      (left, _) = (tab.attribute(css(".countdown .left"), "stroke-dasharray") else "").cut(' ')
+      expect ((left.to_float() else -1.0) - (900ms + 5s - watched).float_seconds()).abs() < 0.01
+    }
+
+    glimpse = 2ms * rng.below(250)
+    wait(glimpse)
+    watched += glimpse
+  }
 }
