@@ -5,13 +5,13 @@ A guessing game in a web page. A grocer's stack of oranges shows for five second
 - **A day at the market** is ten stacks: pyramids, ridges, stacks that lean into the corner of a crate, and heaps that are up to half sold. Type a guess and press Enter. After a count, a slider puts the stack back together.
 - **A guess earns** up to 100 points. That's the smaller of your guess and the answer, as a percentage of the larger.
 - **Each market has a number,** and a link such as `/?market=7` gives a friend the same ten stacks. Your day and your best score are saved in the browser. A reload doesn't give you a second look, or keep a guess that you've only typed. From your first guess until the receipt, you're asked before another market takes the day's place.
+- **A look waits** while "Go to a new market?" is open, with the shutter down. Stay, or Escape, brings the stack back with the time that it had left, and keeps a guess that's been typed. It waits for the back room and for a hidden tab too.
 - **In the back room** you can build any of the shapes, sell some of it, and take it apart with no clock running.
 
 **Open questions for the owner**
 
 - **Is a shallow crate enough of a corner?** A stack with full supports slopes away from any wall, so a tall crate would hide a hollow. The other way is to let the walls hold fruit up, and fill a tall corner. That loosens the rule about supports, and changes two answers in every market: the largest wedge would hold 889 and not 615.
 - **Should the best score be harder to cheat?** While a guess is open, the back room can build many of the whole stacks and count them. A link also replays a market whose answers are known. The back room could close during a guess, and a replay could go unscored.
-- **Should the look wait for "Go to a new market?"** It waits for a hidden tab and for the back room, but runs on behind that question, so "Stay" may come too late. The shutter could come down and the clock stop.
 
 It's written in Stet, whose pages are experimental, and it has only been tried in Chromium. It needs Node 22.15 or later.
 
@@ -42,7 +42,7 @@ So are these, which are about the game.
 - Someone whose guesses are all exact, or all but one, is told "You see right through them", however wild the one is. "The inside outgrows you" takes two guesses that keep up and two that fall behind, so it never comes after just three stacks.
 - Someone who never guesses more than was in view is told that they count the skin. Nobody is told that they imagine fruit unless a guess was too high, or that they miss the inside unless one was too low.
 
-The rest is only tested. That includes the shapes themselves, the five seconds, and all that the page shows: the stack, its count, the chart, the verdict's words and the receipt. A guess's range, and a saved day's, are checked as the page runs.
+The rest is only tested. That includes the shapes themselves, the five seconds, and all that the page shows: the stack, its count, the chart, the verdict's words and the receipt. A guess's range, and a saved day's, are checked as the page runs. The tests add up the five seconds across many questions and visits to the back room, but their browser draws a frame at every step. That the time between frames is counted too was only measured by hand.
 
 ## Where the brief was silent
 

@@ -22,11 +22,13 @@ live saved =
 pub live day = @saved.value.day
 pub live best = @saved.value.best
 
-pub type Phase = waiting | looking | guessing | counting | counted
+// A look is `paused` behind the shutter while the player is asked about leaving.
+pub type Phase = waiting | looking | paused | guessing | counting | counted
 
 // What this tab is doing, and for how many seconds it's been looking or counting.
 var step = Phase.waiting
 pub var seconds = 0.0
+var last_tick = Clock.monotonic()
 
 // A look that was cut short by a reload is used up all the same.
 pub live phase = if @step == :waiting and @day.has_looked { Phase.guessing } else { @step }
@@ -36,7 +38,7 @@ pub live is_moving = @phase is :looking | :counting
 // The market and the round of the stack on the stall.
 live shown = match @phase {
   :waiting => none
-  :looking | :guessing => some((@day.market, @day.outcomes.size))
+  :looking | :paused | :guessing => some((@day.market, @day.outcomes.size))
   :counting | :counted => some((@day.market, @day.outcomes.size - 1))
 }
 
@@ -89,10 +91,30 @@ pub fn go_on() {
   @seconds = 0.0
 }
 
-pub fn advance(elapsed: F64) {
-  @seconds += elapsed
+pub fn start_clock() { @last_tick = Clock.monotonic() }
+
+// Adds the time that has passed since the clock was started, or last ticked.
+pub fn tick() {
+  now = Clock.monotonic()
+
+  // A hidden tab gets no frames. That gap counts as a short one, so the look isn't lost.
+  @seconds += min(now - @last_tick, 250ms).float_seconds()
+  @last_tick = now
+}
+
+pub fn advance() {
+  tick()
   if @phase == :looking and @seconds >= timeline.look_length { @step = :guessing }
   if @phase == :counting and @seconds >= @count_length { finish_count() }
+}
+
+// These do nothing outside a look, or once another tab or a new day has ended it.
+pub fn pause_look() {
+  if @step == :looking { @step = :paused }
+}
+
+pub fn resume_look() {
+  if @step == :paused { @step = :looking }
 }
 
 pub fn make_guess(guess: Guess) {

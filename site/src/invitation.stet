@@ -31,12 +31,16 @@ fn go_to(number: MarketNumber, question: Str) {
 // Asks before a day is thrown away, from its first guess until its receipt shows.
 fn may_leave(question: Str) -> Bool {
   if game.day.outcomes.is_empty() or game.is_closed { return true }
-  await dialog.confirm(
+  game.pause_look()
+  is_leaving = await dialog.confirm(
     question,
     detail: "Your guesses at market {game.day.market} will be lost.",
     accept: "Leave this market",
     decline: "Stay",
   )
+
+  if not is_leaving { game.resume_look() }
+  is_leaving
 }
 
 pub fn challenge_for(day: Day) -> Text {

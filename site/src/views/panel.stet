@@ -20,7 +20,7 @@ pub view Panel() {
     match game.phase {
       :waiting if game.is_closed => <Closing/>
       :waiting => if game.day.outcomes.is_empty() { <Welcome/> } else { <WelcomeBack/> }
-      :looking | :guessing => <Question key={(game.day.market, game.day.outcomes.size)}/>
+      :looking | :paused | :guessing => <Question key={(game.day.market, game.day.outcomes.size)}/>
       :counting | :counted => if game.day.outcomes.last() is some(outcome) {
         <Answer outcome={outcome}/>
       }
@@ -61,7 +61,7 @@ view Question() {
 
   <StackHeading number={game.day.outcomes.size + 1}/>
   <p role="status">
-    if game.phase == :looking { "Have a good look." } else { "Time's up. Count the inside too." }
+    if game.phase == :guessing { "Time's up. Count the inside too." } else { "Have a good look." }
   </p>
   <form on.submit={if @guess is some(number) { game.make_guess(number) }}>
     <label>

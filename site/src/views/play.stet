@@ -23,13 +23,13 @@ pub view Play() {
   task keep_time {
     run while game.is_moving
 
-    var last_frame = await Window.next_frame()
-    loop {
-      now = await Window.next_frame()
+    game.start_clock()
 
-      // A hidden tab gets no frames. That gap counts as a short one, so the look isn't lost.
-      game.advance(min(now - last_frame, 250.0) / 1000.0)
-      last_frame = now
+    // The time since the last frame counts too, or each break would add a frame to the look.
+    on_exit(() => game.tick())
+    loop {
+      _ = await Window.next_frame()
+      game.advance()
     }
   }
 
@@ -62,13 +62,17 @@ view Stage() {
 
   live shutter = match game.phase {
     :looking => timeline.shutter_in_look(game.seconds)
-    :guessing => 1.0
+    :paused | :guessing => 1.0
     :counting => timeline.shutter_in_count(game.seconds)
     else => 0.0
   }
 
-  live is_shut = game.phase == :guessing
-  live sign = if game.phase == :looking and game.seconds < 1.0 { "Ready?" } else { "How many?" }
+  live is_shut = game.phase is :paused | :guessing
+  live sign = if game.phase is :looking | :paused and game.seconds < 1.0 {
+    "Ready?"
+  } else {
+    "How many?"
+  }
 
   <div id="stage" class="stage">
     <Stall label={if @is_shut { "The stall, with its shutter down" } else { "Oranges: {@title}" }}>

@@ -1,6 +1,6 @@
 import random
-import test_tabs { BrowserTab, css, wait }
-import ../helpers { figures, open_game, play }
+import test_tabs { BrowserTab, css, role, wait }
+import ../helpers { answer, figures, guess, open_game, play }
 
 with test_tabs
 
@@ -15,6 +15,9 @@ fn open_second_look() -> BrowserTab {
   wait(900ms)
   tab
 }
+
+// After Escape the button has the focus, and so shows a tooltip with the same words.
+fn ask(tab: BrowserTab) { tab.click(role(:button, "New market")) }
 
 fn is_on_show(tab: BrowserTab) -> Bool {
   tab.count(css(".shutter")) == 0 and tab.count(css(".orange")) > 0
@@ -38,7 +41,7 @@ test "the look waits behind the shutter for the question, and Stay keeps its tim
   wait(1500ms)
   expect tab.texts(css(".countdown text")) == ["4"]
   tab.type("How many oranges?", "80")
-  tab.click("New market")
+  ask(tab)
   expect is_shut_away(tab)
   wait(10s)
   expect is_shut_away(tab) and tab.texts(css(".panel [role=status]")) == ["Have a good look."]
@@ -57,7 +60,7 @@ test "a look that's been watched for a second three times over has two seconds l
   tab = open_second_look()
   for _ in 0..3 {
     wait(1s)
-    tab.click("New market")
+    ask(tab)
     wait(10s)
     tab.press("escape")
   }
@@ -68,16 +71,47 @@ test "a look that's been watched for a second three times over has two seconds l
 test "Stay doesn't bring back a look that's over, and a new market's first look is whole" {
   tab = open_second_look()
   wait(6s)
-  tab.click("New market")
+  ask(tab)
   tab.click("Stay")
   expect is_shut_away(tab) and tab.is_visible(times_up)
   wait(1s)
   expect is_shut_away(tab) and tab.is_visible(times_up)
 
-  tab.click("New market")
+  ask(tab)
   tab.click("Leave this market")
   tab.click("Show the first stack")
   expect_on_show_for(tab, 900ms + 5s)
+}
+
+test "leaving during a look gives the new market's first stack its whole five seconds" {
+  tab = open_second_look()
+  wait(2s)
+  ask(tab)
+  wait(10s)
+  tab.click("Leave this market")
+  expect not tab.is_visible("Market 7")
+  tab.click("Show the first stack")
+  expect_on_show_for(tab, 900ms + 5s)
+}
+
+test "Stay doesn't bring back a look that another tab has ended" {
+  first = open_second_look()
+  ask(first)
+  second = open_game("/")
+  answer(second, 84)
+  second.click("Next stack")
+  first.click("Stay")
+  expect first.is_visible("Stack 3 of 10") and is_shut_away(first) and first.is_visible(times_up)
+}
+
+test "a count goes on behind the question" {
+  tab = open_second_look()
+  guess(tab, 84)
+  ask(tab)
+  wait(10s)
+  expect is_on_show(tab) and tab.texts(css(".result")) == ["Exactly right! +100 points"]
+  tab.click("Stay")
+  expect tab.is_visible("Next stack")
 }
 
 type Break = stay | escape | back_room | question_in_back_room
@@ -85,7 +119,7 @@ type Break = stay | escape | back_room | question_in_back_room
 fn take_break(tab: BrowserTab, kind: Break, time: Duration) {
   match kind {
     :stay | :escape => {
-      tab.click("New market")
+      ask(tab)
       expect is_shut_away(tab)
       wait(time)
       expect is_shut_away(tab)
@@ -94,7 +128,7 @@ fn take_break(tab: BrowserTab, kind: Break, time: Duration) {
     :back_room | :question_in_back_room => {
       tab.click("Back room")
       if kind == :question_in_back_room {
-        tab.click("New market")
+        ask(tab)
         tab.click("Stay")
       }
 
