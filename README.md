@@ -8,10 +8,7 @@ A guessing game in a web page. A grocer's stack of oranges shows for five second
 - **A look waits** while "Go to a new market?" is open, with the shutter down. Stay, or Escape, brings the stack back with the time that it had left, and keeps a guess that's been typed. It waits for the back room and for a hidden tab too.
 - **In the back room** you can build any of the shapes, sell some of it, and take it apart with no clock running.
 
-**Open questions for the owner**
-
-- **Is a shallow crate enough of a corner?** A stack with full supports slopes away from any wall, so a tall crate would hide a hollow. The other way is to let the walls hold fruit up, and fill a tall corner. That loosens the rule about supports, and changes two answers in every market: the largest wedge would hold 889 and not 615.
-- **Should the best score be harder to cheat?** While a guess is open, the back room can build many of the whole stacks and count them. A link also replays a market whose answers are known. The back room could close during a guess, and a replay could go unscored.
+**The score takes the player on trust,** in two ways. The back room stays open during a guess, and it can build and count many of the market's stacks. And a market that's replayed, with its answers known, is scored like any other, so it can set the best score.
 
 It's written in Stet, whose pages are experimental, and it has only been tried in Chromium. It needs Node 22.15 or later.
 
