@@ -105,6 +105,7 @@ pub fn reading_of(outcomes: [Outcome]) -> Reading? {
   (overall, small, large) = (median(percents), median(smaller), median(larger))
   points = median(outcomes.map(it => it.points()))
 
+  // One slip spoils only one score and one percentage, and a half has no guess that the day hasn't.
   prove outcomes.map(it => it.points()).count(it => it != 100)
     <= outcomes.count(it => it.guess != it.total())
   prove larger.count(it => it < 70) <= percents.count(it => it < 70)
@@ -137,6 +138,8 @@ fn median(numbers: [Int]) -> Int {
   require not numbers.is_empty()
   claim numbers.any(number => number <= result) and numbers.any(number => number >= result)
   claim is_middle(result, numbers)
+
+  // An exact guess has 100 for its percentage and its points, and one slip can't move the median.
   claim if numbers.size >= 3 and numbers.count(number => number != 100) <= 1 { result == 100 }
 
   sorted = numbers.sorted()
