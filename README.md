@@ -1,12 +1,14 @@
 # Count the Hidden Oranges
 
-A guessing game in a web page. A grocer's stack of oranges shows for five seconds, and you guess how many it holds. The fruit that was in view is then painted blue, and the stack lifts apart and is counted layer by layer. A running chart sets your guesses against each stack's skin and inside, and says which you've been counting. Point at a bar, or Tab to it, for its figures.
+A guessing game in a web page. A grocer's stack of oranges shows for five seconds, and you guess how many it holds. The fruit that was in view is then painted blue, and the stack lifts apart and is counted layer by layer. A running chart sets your guesses against each stack's skin and inside, and says which you've been counting. Each guess's points are written by its bar. Point at a bar, or Tab to it, for its figures.
 
 - **A day at the market** is ten stacks: pyramids, ridges, stacks that lean into the corner of a crate, and heaps that are up to half sold. Type a guess and press Enter. After a count, a slider puts the stack back together.
 - **A guess earns** up to 100 points. That's the smaller of your guess and the answer, as a percentage of the larger.
-- **Each market has a number,** and a link such as `/?market=7` gives a friend the same ten stacks. Your day and your best score are saved in the browser. A reload doesn't give you a second look, or keep a guess that you've only typed. From your first guess until the receipt, you're asked before another market takes the day's place.
-- **A look waits** while "Go to a new market?" is open, with the shutter down. Stay, or Escape, brings the stack back with the time that it had left, and keeps a guess that's been typed. It waits for the back room and for a hidden tab too.
+- **There are two kinds of market.** A street market's stacks grow through the day, in much the same way each time. A wholesale market's come in any order of size, so they can't be learned by heart, and its chart sorts them from the smallest up. "Wholesale" and "Street market" begin a day of the other kind, and New market and Play again keep to the same one.
+- **Each market has a number,** from 1 to 9999, and a link such as `/?market=7` or `/?wholesale=7` gives a friend the same ten stacks. Those two are different markets. A bad number is ignored, and if a link has two good ones, `market` wins. Your day, and your best score at each kind, are saved in the browser. A reload doesn't give you a second look, or keep a guess that you've only typed. From your first guess until the receipt, you're asked before another market takes the day's place.
+- **A look waits** while "Go to a new market?" is open, with the shutter down. Stay, or Escape, brings the stack back with the time that it had left, keeps a guess that's been typed, and puts a keyboard's cursor back in it. It waits for the back room, the ledger and a hidden tab too.
 - **In the back room** you can build any of the shapes, sell some of it, and take it apart with no clock running.
+- **The ledger** is saved in the browser too. A wholesale day is entered at its tenth guess, and shows once that count has ended. Only a number's first finish is entered, and a replay's receipt says that it wasn't. For the latest 20 entries, it charts the scores, gives each shape's median points and median share of the hidden fruit, and names the shapes with the lowest median points, unless all five tie. A drawn wholesale number is never today's, and is one that was never entered, if there is one.
 
 **The score takes the player on trust,** in two ways. The back room stays open during a guess, and it can build and count many of the market's stacks. And a market that's replayed, with its answers known, is scored like any other, so it can set the best score.
 
@@ -17,6 +19,13 @@ It's written in Stet, whose pages are experimental, and it has only been tried i
     stet test --scripts # also deals all 9,999 markets
     stet prove
     stet release        # writes the site to site/dist
+
+## A wholesale market's stacks
+
+- Each of the five shapes comes twice. The first four stacks are whole and stand in no corner.
+- Exactly three are partly sold, each by a tenth to a half. Corner stacks can be among them.
+- Each holds 30 to 1,000 oranges, and no two hold the same number. At least two hold under 100, and at least two over 600.
+- Someone who knows each stack's place in the day and its shape, but never looks, can't average over 600 points.
 
 ## The rules that it keeps
 
