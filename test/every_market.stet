@@ -1,45 +1,56 @@
 // Deals and counts every stack of every market. The proofs say nothing about a call that panics, so
-// this shows that none does.
+// this shows that none does. It also shows that each market still deals what it always has.
+import crc
 import parallel
-import /site/src/rules/market { MarketNumber, Round, round_count }
+import /site/src/rules/day { Outcome }
+import /site/src/rules/market { MarketNumber, round_count }
 import /site/src/rules/shape { Shape }
-import /site/src/rules/stack { Stack }
 import /site/src/scene/exhibit { Exhibit }
 
 const market_count = 9999
 
-fn check(stack: Stack, number: MarketNumber, round: Round) {
-  if Exhibit(stack).outcome_of(1).total() != stack.oranges.size {
-    panic("round {round} of market {number} is miscounted")
-  }
+// Links, saved days and best scores all rely on a market's stacks staying as they are.
+const street_checksum = 4291331412
+
+// Returns the outcomes of a day at each of these markets.
+fn deal(numbers: [Int]) -> List<List<Outcome>> {
+  // A whole stack is the same in every market that has it.
+  var whole_stacks = Map<Shape, Outcome>()
+  numbers.map(number => List.filled_by(round_count, round => {
+    stack = market.stack_for(number, round)
+    outcome = if stack.gaps().is_empty() {
+      whole_stacks.get_or_insert_by(stack.shape, () => Exhibit(stack).outcome_of(1))
+    } else {
+      Exhibit(stack).outcome_of(1)
+    }
+
+    if outcome.total() != stack.oranges.size {
+      panic("round {round} of market {number} is miscounted")
+    }
+
+    outcome
+  }))
 }
 
-// Returns how many of this round's stacks were partly sold.
-fn deal(round: Round, numbers: [Int]) -> Int {
-  var whole_shapes = Set<Shape>(), heaps = 0
-  for number in numbers {
-    stack = market.stack_for(number, round)
-    if stack.oranges.size < stack.shape.places().size {
-      heaps += 1
-      check(stack, number, round)
-    } else if not whole_shapes.has(stack.shape) {
-      // A whole stack is the same in every market that has it.
-      whole_shapes.add(stack.shape)
-      check(stack, number, round)
+fn checksum_of(days: [List<Outcome>]) -> u32 {
+  var checksum: u32 = 0
+  for day in days {
+    for it in day {
+      checksum = crc.crc32(checksum, "{it.form.name} {it.seen} {it.hidden},")
     }
   }
 
-  heaps
+  checksum
 }
 
 fn main() -> u8 {
   if MarketNumber.of(market_count + 1) is not none { panic("there are more markets to deal") }
   batches = List.filled_by(market_count, i => i + 1).chunks(500).list()
-  var heaps = 0
-  for round in 0..round_count {
-    heaps += parallel.map(batches, batch => deal(round, batch)).sum()
-  }
-
-  Console.print("Dealt {market_count} markets, which had {heaps} partly sold heaps.")
-  if heaps == 2 * market_count { 0 } else { 1 }
+  days = parallel.map(batches, batch => deal(batch)).flat_map(batch => batch)
+  heaps = days.sum(day => day.count(it => it.is_part_sold))
+  checksum = checksum_of(days)
+  Console.print(
+    "Dealt {days.size} markets, with {heaps} partly sold heaps and checksum {checksum}."
+  )
+  if heaps == 2 * market_count and checksum == street_checksum { 0 } else { 1 }
 }
