@@ -44,7 +44,7 @@ live shown = match @phase {
 
 // Between rounds there's a stack for show, which is never asked about.
 pub live exhibit = Exhibit(match @shown {
-  some((number, round)) => market.stack_for(number, round)
+  some((number, round)) => market.street_stack_for(number, round)
   none => Stack(Shape { form: :square, side: 6 })
 })
 

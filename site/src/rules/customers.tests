@@ -70,7 +70,7 @@ test "a ray from any gap reaches the player's eye" (
 }
 
 test "so it does in the market's own half-sold heaps, which are larger" {
-  stack = market.stack_for(each(1..=20), each(5, 8))
+  stack = market.street_stack_for(each(1..=20), each(5, 8))
   expect not stack.gaps().is_empty()
   expect_gaps_to_show(stack)
 }

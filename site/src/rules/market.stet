@@ -1,10 +1,12 @@
-// A day at the market is ten stacks, which get larger and less regular. A market's number decides
-// them all, so that two people can play the same one.
+// A day at the market is ten stacks. A market's kind and number decide them all, so that two people
+// can play the same one. A street market's get larger and less regular, and are dealt here.
+import json { Json }
 import random
 import ./customers { Percent }
 import ./place { Place }
 import ./shape { Form, Shape }
 import ./stack { Stack }
+import ./wholesale
 
 part proofs/market
 
@@ -12,6 +14,21 @@ pub const round_count = 10
 
 pub type MarketNumber = Int where 1 <= it <= 9999
 pub type Round = Int where 0 <= it < round_count
+
+pub type MarketKind = street | wholesale
+pub MarketKind is Json
+
+pub data Market { kind: MarketKind, number: MarketNumber }
+
+pub fn Market.stack_for(self, round: Round) -> Stack {
+  // So it shows some fruit and hides some, and an Outcome has room for its count.
+  claim result.is_tall() and result.oranges.size <= 9999
+
+  match @kind {
+    :street => street_stack_for(@number, round)
+    :wholesale => wholesale.stack_for(@number, round)
+  }
+}
 
 // One way to fill a round. The stack's side is between `least` and `most`.
 data Plan { form: Form, least: u8, most: u8, sold: Percent = 0 }
@@ -32,7 +49,7 @@ table plans_for(round: Round) -> List<Plan> {
   else => [Plan { form: :square, least: 12, most: 13 }, Plan { form: :ridge, least: 10, most: 11 }]
 }
 
-pub fn stack_for(market: MarketNumber, round: Round) -> Stack {
+pub fn street_stack_for(market: MarketNumber, round: Round) -> Stack {
   // So it shows some fruit and hides some, and an Outcome has room for its count.
   claim result.is_tall() and result.oranges.size <= 9999
 

@@ -1,7 +1,7 @@
 import ./count { count_of, layers_of }
 
 fn day_at(market: MarketNumber) -> List<Stack> {
-  List.filled_by(round_count, round => stack_for(market, round))
+  List.filled_by(round_count, round => street_stack_for(market, round))
 }
 
 test "a day has every kind of base, and only its later stacks are cornered or partly sold" {

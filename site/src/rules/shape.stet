@@ -43,6 +43,21 @@ pub spec fn Shape.size_of_layers(self, layers: Int) -> Int {
   @size_of_layers(layers - 1) + @size_of_rows(layers - 1, max(@rows_in(layers - 1), 0))
 }
 
+// The same, for code that has to know before it builds the stack.
+pub fn Shape.count_layers(self, layers: u8) -> Int {
+  claim result == @size_of_layers(layers)
+
+  var total = 0
+  for layer in 0..Int(layers) {
+    invariant total == @size_of_layers(layer)
+
+    rows = max(@rows_in(layer), 0)
+    total += rows * (rows + @stretch) - if @form.has_triangles { rows * (rows - 1) / 2 } else { 0 }
+  }
+
+  total
+}
+
 pub fn Shape.places(self) -> Set<Place> {
   claim every place: Place { result.has(place) == @holds(place) }
   claim result.size == @size_of_layers(@side)

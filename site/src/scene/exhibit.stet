@@ -2,7 +2,7 @@
 import ../rules/count { Count, Layer }
 import ../rules/day { Guess, Outcome }
 import ../rules/proofs/inside
-import ../rules/market { MarketNumber, Round }
+import ../rules/market { Market, Round }
 import ../rules/place { Packing, Place }
 import ../rules/shape { Shape }
 import ../rules/sight
@@ -135,8 +135,8 @@ pub fn Exhibit.outcome_of(self, guess: Guess) -> Outcome {
 }
 
 // Every stack of every market shows some fruit and hides some, so any guess at it can be recorded.
-pub proof fn any_guess_can_be_recorded(number: MarketNumber, round: Round, guess: Guess) {
-  claim if Exhibit(market.stack_for(number, round)) returns exhibit {
+pub proof fn any_guess_can_be_recorded(market: Market, round: Round, guess: Guess) {
+  claim if Exhibit(market.stack_for(round)) returns exhibit {
     exhibit.count.seen > 0 and exhibit.count.hidden > 0 and exhibit.outcome_of(guess) returns _
   }
 }

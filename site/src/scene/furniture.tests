@@ -31,7 +31,7 @@ fn is_in_crate(shape: Shape, place: Place, rim: F64) -> Bool {
   center.x >= 0.0 and center.y >= 0.0 and center.z - 1.0 < rim
 }
 
-test "the largest wedge's crate doesn't wall in the empty space behind it" {
+test "a large wedge's crate doesn't wall in the empty space behind it" {
   shape = Shape { form: :wedge, side: 18 }
   behind = Place { layer: 4, row: -2, column: 3 }
   oranges = shape.places()
@@ -41,7 +41,7 @@ test "the largest wedge's crate doesn't wall in the empty space behind it" {
 
 // A player takes a crate to be full, except where they can see that it isn't.
 test "wherever a crate has room for an orange, there's either an orange or a gap that shows" {
-  shape = Shape { form: each(Form.all), side: u8(each(3..=18)) }
+  shape = Shape { form: each(Form.all), side: u8(each(3..=21)) }
   rim = rim_of(shape) else return
   var stack = Stack(shape), rng = random.new(shape.side)
   customers.serve(edit stack, each(0, 30, 60), edit rng)

@@ -1,7 +1,7 @@
 import ../rules/market
 
 test "every orange stays on the stage and clear of the awning, all through a count" {
-  exhibit = Exhibit(market.stack_for(each(1, 2), each(0..market.round_count)))
+  exhibit = Exhibit(market.street_stack_for(each(1, 2), each(0..market.round_count)))
   for step in 0..=20 {
     now = timeline.count_length(exhibit.slices.size) * F64(step) / 20.0
     pose = timeline.pose_at(now, exhibit.slices.size)
@@ -20,7 +20,7 @@ test "every orange stays on the stage and clear of the awning, all through a cou
 }
 
 test "once the layers are laid out, no orange covers another" {
-  exhibit = Exhibit(market.stack_for(3, each(0..market.round_count)))
+  exhibit = Exhibit(market.street_stack_for(3, each(0..market.round_count)))
   scene = scene_for(exhibit, timeline.pose_by_percent(100, exhibit.slices.size))
   var centers = List<Point>()
   for height, slice in exhibit.slices {
@@ -36,7 +36,7 @@ test "once the layers are laid out, no orange covers another" {
 }
 
 test "the layers lift one at a time, from the top" {
-  exhibit = Exhibit(market.stack_for(7, 0))
+  exhibit = Exhibit(market.street_stack_for(7, 0))
   lifted = each(0..=3)
   berths = scene_for(exhibit, Pose { lifted: F64(lifted) }).berths
   for depth in 0..3 {

@@ -117,7 +117,7 @@ test "a partly sold heap's figures, labels and circles leave out its gaps, layer
   play(tab, [1, 1, 1, 1, 1, 1])
 
   // The sixth stack was a square pyramid of ten layers. 77 of its 385 oranges have been sold.
-  oranges = market.stack_for(7, 5).oranges.keys()
+  oranges = market.street_stack_for(7, 5).oranges.keys()
   totals = List
     .filled_by(10, height => oranges.count(orange => orange.layer == height))
     .filter(total => total > 0)
