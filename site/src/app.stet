@@ -47,12 +47,12 @@ view Page() {
 }
 
 view MarketSwitch() {
-  <span class="muted">"Market {game.day.market}"</span>
+  <span class="market-name muted">"{game.today.kind.title} {game.today.number}"</span>
   <button
     class="ghost icon"
     aria-label="New market"
     data-tip="New market"
-    on.click={await invitation.go_to_new_market()}
+    on.click={await invitation.go_to_new_market(game.today.kind)}
   >
     <Icon name={icons.refresh_cw}/>
   </button>

@@ -2,25 +2,33 @@
 import json { Json }
 import storage
 import ./rules/day { Day, Guess, Outcome }
-import ./rules/market { MarketNumber }
+import ./rules/market { Market, MarketKind, MarketNumber }
 import ./rules/shape { Shape }
 import ./rules/stack { Stack }
 import ./scene/exhibit { Exhibit }
 import ./scene/timeline
 
-// `best` is the most points that a whole day has earned.
-data Saved { day: Day, best: Int = 0 }
-Saved is Json
+// Each best is the most points that a whole day of that kind has earned.
+data Saved { day: Day, street_best: Int = 0, wholesale_best: Int = 0 }
+Saved is Json { street_best as "best" }
+
+fn Saved.best_at(self, kind: MarketKind) -> Int {
+  match kind {
+    :street => @street_best
+    :wholesale => @wholesale_best
+  }
+}
 
 // This is the market for someone who has nothing saved.
-var first_market = random_market()
+var first_market = Market { kind: :street, number: random_number() }
 
 // If another tab makes a move, this one drops what it was showing and follows.
 live saved =
   storage.slot("day", Saved { day: Day(@first_market) }, on.outside_change: @step = :waiting)
 
 pub live day = @saved.value.day
-pub live best = @saved.value.best
+pub live today = @day.market()
+pub live best = @saved.value.best_at(@today.kind)
 
 // A look is `paused` behind the shutter while the player is asked about leaving.
 pub type Phase = waiting | looking | paused | guessing | counting | counted
@@ -38,13 +46,13 @@ pub live is_moving = @phase is :looking | :counting
 // The market and the round of the stack on the stall.
 live shown = match @phase {
   :waiting => none
-  :looking | :paused | :guessing => some((@day.market, @day.outcomes.size))
-  :counting | :counted => some((@day.market, @day.outcomes.size - 1))
+  :looking | :paused | :guessing => some((@today, @day.outcomes.size))
+  :counting | :counted => some((@today, @day.outcomes.size - 1))
 }
 
 // Between rounds there's a stack for show, which is never asked about.
 pub live exhibit = Exhibit(match @shown {
-  some((number, round)) => market.street_stack_for(number, round)
+  some((place, round)) => place.stack_for(round)
   none => Stack(Shape { form: :square, side: 6 })
 })
 
@@ -56,33 +64,33 @@ pub live counts = @exhibit.counted_in(timeline.pose_at(@seconds, @exhibit.slices
 // A round's outcome is kept off the chart until its count has ended.
 pub live revealed = @day.outcomes[..@day.outcomes.size - if @phase == :counting { 1 } else { 0 }]
 
-fn random_market() -> MarketNumber { 1 + Random.below(9999) }
+fn random_number() -> MarketNumber { 1 + Random.below(9999) }
 
-// Any market but today's.
-pub fn other_market() -> MarketNumber {
-  var number = random_market()
-  while number == @day.market { number = random_market() }
-  number
+// A market of that kind, with any number but today's.
+pub fn other_market(kind: MarketKind) -> Market {
+  var number = random_number()
+  while number == @today.number { number = random_number() }
+  Market { kind, number }
 }
 
 // Begins a day in place of `known`. If another tab has moved on from that, this one just catches
 // up.
-pub fn begin_day(number: MarketNumber, known: Day) {
+pub fn begin_day(next: Market, known: Day) {
   @step = :waiting
-  @saved.change(it => it.begin(number, known))
+  @saved.change(it => it.begin(next, known))
 }
 
-fn Saved.begin(edit self, number: MarketNumber, known: Day) {
-  // No day is lost except the one that the player knew of, and nor is the best score.
+fn Saved.begin(edit self, next: Market, known: Day) {
+  // No day is lost except the one that the player knew of, and nor is a best score.
   claim if old @day == known {
-    @day.market == number and @day.outcomes.is_empty() and not @day.has_looked
+    @day.market() == next and @day.outcomes.is_empty() and not @day.has_looked
   } else {
     @day == old @day
   }
 
-  claim @best == old @best
+  claim every kind: MarketKind { @best_at(kind) == (old self).best_at(kind) }
 
-  if @day == known { @day = Day(number) }
+  if @day == known { @day = Day(next) }
 }
 
 // Shows the next stack, or the day's results if there isn't one.
@@ -135,16 +143,25 @@ fn Saved.record(edit self, known: Day, outcome: Outcome) -> Bool {
   claim result == (old @day == known and known.has_looked)
   claim if result { @day.outcomes == known.outcomes + [outcome] } else { @day == old @day }
 
-  // Only a finished day can set the best score, and a worse one never lowers it.
-  claim @best
-    == if result and @day.outcomes.size == market.round_count {
-      max(old @best, @day.points())
-    } else {
-      old @best
-    }
+  claim @day.market() == old @day.market()
+
+  // Only a finished day can set a best score, for its own kind, and a worse one never lowers it.
+  claim every kind: MarketKind {
+    @best_at(kind)
+      == if result and @day.outcomes.size == market.round_count and kind == known.market().kind {
+        max((old self).best_at(kind), @day.points())
+      } else {
+        (old self).best_at(kind)
+      }
+  }
 
   if @day != known or not @day.answer(outcome) { return false }
-  if @day.round() is none { @best = max(@best, @day.points()) }
+  if @day.round() is not none { return true }
+  match @day.market().kind {
+    :street => @street_best = max(@street_best, @day.points())
+    :wholesale => @wholesale_best = max(@wholesale_best, @day.points())
+  }
+
   true
 }
 

@@ -1,6 +1,6 @@
 import random
 import test_tabs { BrowserTab, css, open_tab, role, wait }
-import ./helpers { answer, figures, guess, open_game, play }
+import ./helpers { answer, figures, finish, guess, guesses_at, open_game, play }
 
 with test_tabs
 
@@ -199,4 +199,22 @@ test "a new market begins even if what's saved was erased or spoiled while the t
   tab.set_storage_full(each(false, true))
   tab.click("New market")
   expect not tab.is_visible("Market 7") and tab.is_visible("Show the first stack")
+}
+
+test "an old save loads as a street market's, and each kind keeps its own best score" {
+  set_time_limit(120s)
+  tab = helpers.open_old_save()
+  expect tab.is_visible("Market 7") and figures(tab) == ["592 / 1000", "592"]
+
+  tab.visit("/?wholesale=7")
+  finish(tab, guesses_at(7, doubled: shape.Form.all))
+  expect figures(tab) == ["500 / 1000", "500"]
+
+  tab.visit("/?wholesale=8")
+  finish(tab, guesses_at(8))
+  expect figures(tab) == ["1000 / 1000", "1000"]
+
+  tab.visit("/?market=7")
+  finish(tab, helpers.old_guesses)
+  expect figures(tab) == ["592 / 1000", "592"]
 }

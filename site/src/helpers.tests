@@ -1,5 +1,9 @@
 // Steps and readings that the page tests share.
 import test_tabs { BrowserTab, css, open_blank_tab, wait }
+import ./rules/day { Outcome }
+import ./rules/market { Market, MarketNumber, round_count }
+import ./rules/shape { Form }
+import ./scene/exhibit { Exhibit }
 
 // Few frames are drawn, which makes a long game quick.
 pub fn open_game(address: Str = "/?market=7") -> BrowserTab {
@@ -28,8 +32,53 @@ pub fn play(tab: BrowserTab, guesses: [Int]) {
   }
 }
 
+// Plays a whole day, as far as its receipt.
+pub fn finish(tab: BrowserTab, guesses: [Int]) {
+  play(tab, guesses)
+  tab.click("See your day")
+}
+
+// How a day at that wholesale market goes for a player who's exact, except that they guess double
+// for these shapes.
+pub fn outcomes_at(number: MarketNumber, doubled: [Form] = []) -> List<Outcome> {
+  List.filled_by(round_count, round => {
+    stack = Market { kind: :wholesale, number }.stack_for(round)
+    Exhibit(stack)
+      .outcome_of(stack.oranges.size * if doubled.has(stack.shape.form) { 2 } else { 1 })
+  })
+}
+
+pub fn guesses_at(number: MarketNumber, doubled: [Form] = []) -> List<Int> {
+  outcomes_at(number, doubled).map(it => it.guess)
+}
+
+pub fn market_name(tab: BrowserTab) -> Text { tab.texts(css(".market-name"))[0] }
+
 pub fn figures(tab: BrowserTab) -> List<Text> { tab.texts(css(".figures dd")) }
 
 pub fn number_in(tab: BrowserTab, selector: Str, name: Str) -> F64 {
   (tab.attribute(css(selector), name) else "").to_float() else panic("{name} isn't a number")
+}
+
+// The page saved this before there were wholesale markets, once market 7 was finished.
+pub const old_guesses = [20, 60, 90, 150, 160, 170, 220, 250, 300, 400]
+
+const old_save = `{"day":{"market":7,"outcomes":[`
+  + `{"form":"square","is_part_sold":false,"seen":16,"hidden":14,"guess":20},`
+  + `{"form":"triangle","is_part_sold":false,"seen":49,"hidden":35,"guess":60},`
+  + `{"form":"ridge","is_part_sold":false,"seen":45,"hidden":70,"guess":90},`
+  + `{"form":"triangle","is_part_sold":false,"seen":100,"hidden":120,"guess":150},`
+  + `{"form":"steps","is_part_sold":false,"seen":121,"hidden":165,"guess":160},`
+  + `{"form":"square","is_part_sold":true,"seen":98,"hidden":210,"guess":170},`
+  + `{"form":"ridge","is_part_sold":false,"seen":135,"hidden":420,"guess":220},`
+  + `{"form":"wedge","is_part_sold":false,"seen":171,"hidden":444,"guess":250},`
+  + `{"form":"square","is_part_sold":true,"seen":156,"hidden":336,"guess":300},`
+  + `{"form":"ridge","is_part_sold":false,"seen":150,"hidden":510,"guess":400}`
+  + `],"has_looked":false},"best":592}`
+
+pub fn open_old_save() -> BrowserTab {
+  tab = open_game("/")
+  tab.store(:local, "day", old_save)
+  tab.reload()
+  tab
 }

@@ -1,30 +1,36 @@
-// A link such as "/?market=7" invites someone to play the same ten stacks as whoever sent it.
+// A link such as "/?market=7" or "/?wholesale=7" invites someone to play the same ten stacks as
+// whoever sent it.
 import browser
 import router
 import widgets/dialog
 import ./game
 import ./rules/day { Day }
-import ./rules/market { MarketNumber }
+import ./rules/market { Market, MarketKind, MarketNumber }
+import ./views/words
 
-fn linked_market() -> MarketNumber? { MarketNumber.of(try (try router.query("market")).to_int()) }
+fn linked_market(kind: MarketKind) -> Market? {
+  Market { kind, number: try MarketNumber.of(try (try router.query(kind.word)).to_int()) }
+}
 
 // Follows the link that the page was opened by, if there was one.
 pub fn accept() {
-  number = linked_market() else return
+  linked = linked_market(:street) else linked_market(:wholesale) else return
 
   // The link is used once, so that a reload doesn't lead back to it from a later market.
   router.replace("/")
-  await go_to(number, "Play market {number}?")
+  await go_to(linked, "Play {words.name_of(linked)}?")
 }
 
-pub fn go_to_new_market() { await go_to(game.other_market(), "Go to a new market?") }
+pub fn go_to_new_market(kind: MarketKind) {
+  await go_to(game.other_market(kind), "Go to a new market?")
+}
 
 // Another tab may move on while the question is open. It's then asked again, about the newer day.
-fn go_to(number: MarketNumber, question: Str) {
-  while game.day.market != number {
+fn go_to(next: Market, question: Str) {
+  while game.today != next {
     known = game.day
     if not await may_leave(question) { return }
-    game.begin_day(number, known)
+    game.begin_day(next, known)
   }
 }
 
@@ -34,7 +40,7 @@ fn may_leave(question: Str) -> Bool {
   game.pause_look()
   is_leaving = await dialog.confirm(
     question,
-    detail: "Your guesses at market {game.day.market} will be lost.",
+    detail: "Your guesses at {words.name_of(game.today)} will be lost.",
     accept: "Leave this market",
     decline: "Stay",
   )
@@ -44,6 +50,6 @@ fn may_leave(question: Str) -> Bool {
 }
 
 pub fn challenge_for(day: Day) -> Text {
-  link = "{window.origin}/?market={day.market}"
+  link = "{window.origin}/?{day.market().kind.word}={day.market().number}"
   "I scored {day.points()} at Count the Hidden Oranges. Can you beat it? {link}"
 }

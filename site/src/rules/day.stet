@@ -1,6 +1,6 @@
 // The player's way through a market: one look at each stack, and then one guess.
 import json { Json }
-import ./market { MarketNumber, Round, round_count }
+import ./market { Market, MarketKind, MarketNumber, Round, round_count }
 import ./shape { Form }
 
 pub type Guess = Int where 1 <= it <= 9999, "Guess a whole number from 1 to 9999."
@@ -35,16 +35,21 @@ pub proof fn nearer_is_no_worse(far: Outcome, near: Outcome) {
 }
 
 pub type Day {
-  pub readonly market: MarketNumber,
+  number: MarketNumber,
+  kind: MarketKind = :street,
   pub readonly outcomes: List<Outcome>,
   pub readonly has_looked: Bool,
 }
   claim @outcomes.size <= round_count
   claim if @has_looked { @outcomes.size < round_count }
 
-pub Day is Json
+pub Day is Json { number as "market" }
 
-pub fn Day.new(market: MarketNumber) -> Day { Day { market, outcomes: [], has_looked: false } }
+pub fn Day.new(market: Market) -> Day {
+  Day { number: market.number, kind: market.kind, outcomes: [], has_looked: false }
+}
+
+pub fn Day.market(self) -> Market { Market { kind: @kind, number: @number } }
 
 // The round that's still to be guessed, or none once the day is over.
 pub fn Day.round(self) -> Round? { Round.of(@outcomes.size) }
@@ -69,7 +74,7 @@ pub fn Day.look(edit self) -> Bool {
 pub fn Day.answer(edit self, outcome: Outcome) -> Bool {
   claim result == old @has_looked
   claim @outcomes == if result { old @outcomes + [outcome] } else { old @outcomes }
-  claim not @has_looked and @market == old @market
+  claim not @has_looked and @market() == old @market()
   claim @points() == old @points() + if result { outcome.points() } else { 0 }
 
   if not @has_looked { return false }

@@ -9,7 +9,7 @@ expect guessing(280).points() == 50
 expect guessing(1).points() == 0
 
 test "each round has one look and then one guess, and the day ends after ten" {
-  var day = Day(5)
+  var day = Day(Market { kind: :street, number: 5 })
   for round in 0..10 {
     expect day.round() == round
     expect not day.answer(guessing(140))

@@ -15,7 +15,12 @@ pub const round_count = 10
 pub type MarketNumber = Int where 1 <= it <= 9999
 pub type Round = Int where 0 <= it < round_count
 
-pub type MarketKind = street | wholesale
+// `word` comes before a market's number, in a sentence and in a link, and `title` in a heading.
+pub table MarketKind | word: Str   | title: Str {
+  street             | "market"    | "Market"
+  wholesale          | "wholesale" | "Wholesale"
+}
+
 pub MarketKind is Json
 
 pub data Market { kind: MarketKind, number: MarketNumber }

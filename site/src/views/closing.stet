@@ -62,7 +62,9 @@ pub view Closing() {
 
   // Play again is kept away from where See your day was, or a double click would lose the receipt.
   <footer>
-    <button class="primary" on.click={await invitation.go_to_new_market()}>"Play again"</button>
+    <button class="primary" on.click={await invitation.go_to_new_market(game.today.kind)}>
+      "Play again"
+    </button>
     <button on.click={await copy_challenge()}>"Challenge a friend"</button>
   </footer>
 }

@@ -20,7 +20,7 @@ pub view Panel() {
     match game.phase {
       :waiting if game.is_closed => <Closing/>
       :waiting => if game.day.outcomes.is_empty() { <Welcome/> } else { <WelcomeBack/> }
-      :looking | :paused | :guessing => <Question key={(game.day.market, game.day.outcomes.size)}/>
+      :looking | :paused | :guessing => <Question key={(game.today, game.day.outcomes.size)}/>
       :counting | :counted => if game.day.outcomes.last() is some(outcome) {
         <Answer outcome={outcome}/>
       }

@@ -1,7 +1,10 @@
 // The grocer's sentences.
 import ../rules/day { Outcome }
 import ../rules/habit { Habit, Reading }
+import ../rules/market { Market }
 import ../rules/shape { Form, Shape }
+
+pub fn name_of(market: Market) -> Text { "{market.kind.word} {market.number}" }
 
 pub fn title_of(form: Form, is_part_sold: Bool) -> Text {
   if is_part_sold { "{form.title}, partly sold" } else { form.title }
