@@ -6,6 +6,7 @@ import widgets/tooltips
 import ./game
 import ./invitation
 import ./views/back_room { BackRoom }
+import ./views/other_kind { OtherKind }
 import ./views/play { Play }
 
 table Room | title: Str {
@@ -47,13 +48,16 @@ view Page() {
 }
 
 view MarketSwitch() {
-  <span class="market-name muted">"{game.today.kind.title} {game.today.number}"</span>
-  <button
-    class="ghost icon"
-    aria-label="New market"
-    data-tip="New market"
-    on.click={await invitation.go_to_new_market(game.today.kind)}
-  >
-    <Icon name={icons.refresh_cw}/>
-  </button>
+  <div class="market-switch">
+    <span class="market-name muted">"{game.today.kind.title} {game.today.number}"</span>
+    <button
+      class="ghost icon"
+      aria-label="New market"
+      data-tip="New market"
+      on.click={await invitation.go_to_new_market(game.today.kind)}
+    >
+      <Icon name={icons.refresh_cw}/>
+    </button>
+    <OtherKind class="small"/>
+  </div>
 }

@@ -52,6 +52,11 @@ pub fn guesses_at(number: MarketNumber, doubled: [Form] = []) -> List<Int> {
   outcomes_at(number, doubled).map(it => it.guess)
 }
 
+// Closing time has a second button of the same name.
+pub fn click_in_header(tab: BrowserTab, button: Str) {
+  tab.click(css(".masthead button", text: button))
+}
+
 pub fn market_name(tab: BrowserTab) -> Text { tab.texts(css(".market-name"))[0] }
 
 pub fn figures(tab: BrowserTab) -> List<Text> { tab.texts(css(".figures dd")) }

@@ -6,6 +6,7 @@ import ../game
 import ../invitation
 import ../rules/day { Outcome }
 import ../rules/market { round_count }
+import ./other_kind { OtherKind }
 import ./stall { Canopy }
 import ./words
 
@@ -60,13 +61,15 @@ pub view Closing() {
     "Of the {@total.with_commas()} oranges on display today, {@hidden.with_commas()} were hidden."
   </p>
 
-  // Play again is kept away from where See your day was, or a double click would lose the receipt.
+  // The buttons that begin a day are kept away from where See your day was, or a double click would
+  // lose the receipt.
   <footer>
     <button class="primary" on.click={await invitation.go_to_new_market(game.today.kind)}>
       "Play again"
     </button>
     <button on.click={await copy_challenge()}>"Challenge a friend"</button>
   </footer>
+  <div><OtherKind/></div>
 }
 
 fn copy_challenge() {
