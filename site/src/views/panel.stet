@@ -56,7 +56,8 @@ view StackHeading(number: Int) {
 }
 
 view Question() {
-  // A phone's keyboard would cover the stack, so there the field waits for the shutter.
+  // The field takes the focus as a look begins or resumes. A phone's keyboard would cover the stack,
+  // so there it waits for the shutter.
   var has_keyboard = not Window.matches_media("(pointer: coarse)")
 
   <StackHeading number={game.day.outcomes.size + 1}/>
@@ -71,7 +72,7 @@ view Question() {
         autocomplete="off"
         required
         value={edit @guess}
-        autofocus={@has_keyboard or game.phase == :guessing}
+        autofocus={game.phase == :guessing or (@has_keyboard and game.phase == :looking)}
       />
     </label>
     <button class="primary">"Count them"</button>

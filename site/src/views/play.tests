@@ -1,6 +1,6 @@
 import random
-import test_tabs { BrowserTab, css, role, wait }
-import ../helpers { answer, figures, guess, open_game, play }
+import test_tabs { BrowserTab, css, open_blank_tab, role, wait }
+import ../helpers { answer, click_in_header, figures, guess, open_game, play }
 
 with test_tabs
 
@@ -162,4 +162,32 @@ test "however often a look is broken off, the stack is on show for five seconds 
     wait(glimpse)
     watched += glimpse
   }
+}
+
+test "after Stay or Escape during a look, the keyboard goes on typing the guess" {
+  tab = open_second_look()
+  click_in_header(tab, "Wholesale")
+  expect is_shut_away(tab)
+  tab.click("Stay")
+  for key in ["8", "0"] { tab.press(key) }
+  expect tab.value("How many oranges?") == "80"
+
+  ask(tab)
+  for key in ["escape", "1"] { tab.press(key) }
+  expect tab.value("How many oranges?") == "801"
+}
+
+test "on a touch screen, Stay doesn't bring the keyboard up over the stack" {
+  tab = open_blank_tab()
+  tab.add_touch_screen()
+  tab.set_frame_rate(5)
+  tab.visit("/?market=7")
+  play(tab, [30])
+  tab.tap("Next stack")
+  wait(1s)
+  ask(tab)
+  tab.tap("Stay")
+  expect is_on_show(tab) and not tab.is_focused("How many oranges?")
+  wait(6s)
+  expect tab.is_focused("How many oranges?")
 }
