@@ -1,10 +1,15 @@
 // The scales of the bar chart.
 import ../rules/count { Count }
+import ../rules/day { Outcome }
+import ../rules/market { MarketKind }
 import ./geometry { Bounds }
 
 pub const chart_width = 380.0
 pub const chart_height = 190.0
 pub const area = Bounds { left: 34.0, top: 10.0, right: 378.0, bottom: 170.0 }
+
+// A bar that reaches the top of the chart has its points this far above.
+pub const headroom = 12.0
 
 const most_steps = 5
 
@@ -38,3 +43,23 @@ pub fn Plot.height_of(self, oranges: Int) -> F64 {
 }
 
 pub fn Plot.y(self, oranges: Int) -> F64 { (area.bottom - @height_of(oranges)).round_to(1) }
+
+// The baseline of a guess's points. They stand on its bar, unless its dot is in the way.
+pub fn Plot.points_y(self, total: Int, guess: Int) -> F64 {
+  (bar, dot) = (@y(total), @y(guess))
+  if bar - dot > 22.0 { bar - 4.0 } else { min(bar - 4.0, dot - 10.0) }
+}
+
+// The rounds that have been played, in the order that their bars stand in.
+pub fn rounds_in_order(kind: MarketKind, outcomes: [Outcome]) -> List<Int> {
+  claim is_permutation(result, range_list(0, outcomes.size))
+  claim every i in 1..result.size {
+    match kind {
+      :street => result[i - 1] < result[i]
+      :wholesale => outcomes[result[i - 1]].total() <= outcomes[result[i]].total()
+    }
+  }
+
+  rounds = List.filled_by(outcomes.size, round => round)
+  if kind == :street { rounds } else { rounds.sorted_by(round => outcomes[round].total()) }
+}

@@ -80,6 +80,7 @@ view Growth() {
     </p>
     <Chart
       label="Whole stacks of {least_side} to {most_side} rows, which hold {@bars.map(bar => "{bar.total()}").join(", ")}"
+      slots={@sides.size}
       names={@sides}
       bars={@bars}
       current={Int(@side) - least_side}

@@ -5,6 +5,7 @@ text { fill: var(--muted-foreground); font-size: 11px; }
 .level { text-anchor: end; }
 .name { text-anchor: middle; }
 .name.current { fill: var(--foreground); font-weight: 700; }
+.points { fill: var(--foreground); stroke: var(--card); stroke-width: 3; stroke-linejoin: round; paint-order: stroke; font-size: 12px; font-weight: 700; text-anchor: middle; pointer-events: none; }
 
 .seen { --ink: #3f9be4; }
 .inside { --ink: #ff9a1a; }

@@ -3,11 +3,25 @@ import ../rules/count { Count }
 import ../scene/geometry { Point, polygon }
 import ../scene/plot { Plot, area, chart_height, chart_width }
 
-// There's a slot for each of `names`, and the bars and the guesses fill them from the left.
-pub view Chart(label: Str, names: [Int], bars: [Count], guesses: [Int] = [], current: Int? = none) {
-  live scales = plot.plot_for(bars, guesses, names.size)
+// The lists fill the slots from the left. Every bar has a name, and every guess has its points.
+pub view Chart(
+  label: Str,
+  slots: Int,
+  names: [Int],
+  bars: [Count],
+  guesses: [Int] = [],
+  points: [Int] = [],
+  current: Int? = none,
+) {
+  live scales = plot.plot_for(bars, guesses, slots)
+  live above = if current is none { plot.headroom } else { 0.0 }
 
-  <svg class="chart" viewBox="0 0 {chart_width} {chart_height}" role="group" aria-label={label}>
+  <svg
+    class="chart"
+    viewBox="0 {0.0 - @above} {chart_width} {chart_height + @above}"
+    role="group"
+    aria-label={label}
+  >
     for level in 0..=@scales.top by @scales.step {
       <path class="rule" d="M {area.left} {@scales.y(level)} H {area.right}"/>
       <text class="level" aria-hidden="true" x={area.left - 6.0} y={@scales.y(level) + 4.0}>
@@ -25,25 +39,38 @@ pub view Chart(label: Str, names: [Int], bars: [Count], guesses: [Int] = [], cur
         {name}
       </text>
     }
-    for slot, bar in bars key slot {
+    for slot, bar in bars key names[slot] {
       <Bar
         scales={@scales}
         slot={slot}
         bar={bar}
         guess={guesses.get(slot)}
+        caption={points.get(slot)
+          .map(earned => "Stack {names[slot]}, {earned.with_noun("point", "points")}.")}
         is_faded={current is some(chosen) and chosen != slot}
       />
     }
     <GuessLine scales={@scales} guesses={guesses}/>
+    for slot, earned in points key slot {
+      <text
+        class="points"
+        aria-hidden="true"
+        x={@scales.x(slot)}
+        y={@scales.points_y(bars[slot].total(), guesses[slot])}
+      >
+        {earned}
+      </text>
+    }
   </svg>
   <ul class="legend">
     <li class="seen">"In view: the skin"</li>
     <li class="inside">"Hidden: the inside"</li>
-    if current is none { <li class="guessed">"Your guess"</li> }
+    if current is none { <li class="guessed">"Your guess, and its points"</li> }
   </ul>
 }
 
-view Bar(scales: Plot, slot: Int, bar: Count, guess: Int?, is_faded: Bool) {
+// `caption` tells a screen reader what's written above and below the bar.
+view Bar(scales: Plot, slot: Int, bar: Count, guess: Int?, caption: Text?, is_faded: Bool) {
   live width = 0.7 * scales.slot_width()
   live left = scales.x(slot) - @width / 2.0
   live sum = "{bar.seen} in view + {bar.hidden} hidden = {bar.total()}"
@@ -54,7 +81,7 @@ view Bar(scales: Plot, slot: Int, bar: Count, guess: Int?, is_faded: Bool) {
     class.faded={is_faded}
     role="img"
     tabindex="0"
-    aria-label={@figures}
+    aria-label={if caption is some(text) { "{text} {@figures}" } else { @figures }}
     data-tip={@figures}
   >
     <rect

@@ -56,8 +56,8 @@ view StackHeading(number: Int) {
 }
 
 view Question() {
-  // The field takes the focus as a look begins or resumes. A phone's keyboard would cover the stack,
-  // so there it waits for the shutter.
+  // The field takes the focus as a look begins or resumes. A phone's keyboard would cover the
+  // stack, so there it waits for the shutter.
   var has_keyboard = not Window.matches_media("(pointer: coarse)")
 
   <StackHeading number={game.day.outcomes.size + 1}/>

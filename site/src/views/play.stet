@@ -48,7 +48,7 @@ pub view Play() {
     } else {
       <Stage/>
     }
-    <div class="sidebar"><Panel/><Progress outcomes={game.revealed}/></div>
+    <div class="sidebar"><Panel/><Progress kind={game.today.kind} outcomes={game.revealed}/></div>
   </div>
 }
 

@@ -2,12 +2,22 @@
 import ../rules/count { Count }
 import ../rules/day { Outcome }
 import ../rules/habit
-import ../rules/market { round_count }
+import ../rules/market { MarketKind, round_count }
+import ../scene/plot
 import ./chart { Chart }
 import ./words
 
-pub view Progress(outcomes: [Outcome]) {
+pub view Progress(kind: MarketKind, outcomes: [Outcome]) {
   live reading = habit.reading_of(outcomes)
+  live rounds = plot.rounds_in_order(kind, outcomes)
+  live charted = @rounds.map(round => outcomes[round])
+
+  // At a wholesale market there's no telling which stack an empty slot is for.
+  live names = if kind == :street {
+    List.filled_by(round_count, round => round + 1)
+  } else {
+    @rounds.map(round => round + 1)
+  }
 
   <section class="card chart-card" aria-label="Your guesses so far">
     <header>
@@ -30,10 +40,12 @@ pub view Progress(outcomes: [Outcome]) {
       }
     </p>
     <Chart
-      label={words.chart_in_words(outcomes)}
-      names={List.filled_by(round_count, round => round + 1)}
-      bars={outcomes.map(it => Count { seen: it.seen, hidden: it.hidden })}
-      guesses={outcomes.map(it => it.guess)}
+      label={words.chart_in_words(@charted)}
+      slots={round_count}
+      names={@names}
+      bars={@charted.map(it => Count { seen: it.seen, hidden: it.hidden })}
+      guesses={@charted.map(it => it.guess)}
+      points={@charted.map(it => it.points())}
     />
   </section>
 }

@@ -1,5 +1,5 @@
 import test_tabs { css, role, wait }
-import ../helpers { answer, guess, number_in, open_game, play }
+import ../helpers { answer, guess, guesses_at, number_in, open_game, play }
 
 with test_tabs
 
@@ -124,4 +124,37 @@ test "two guesses that keep up and two that fall behind are a habit, after four 
   expect tab.texts(css(".evidence")) == [
     "You allow for 100% of the hidden fruit in the smaller stacks, but {large}% of it in the larger ones.",
   ]
+}
+
+test "a street market's bars are in the order dealt, each with its points" {
+  tab = helpers.open_old_save()
+  expect tab.texts(css(".chart .name")).join(" ") == "1 2 3 4 5 6 7 8 9 10"
+  expect tab.texts(css(".chart .points")).join(" ") == "66 71 78 68 55 55 39 40 60 60"
+}
+
+// Wholesale 7 holds 175, 140, 455, 35, 842, 902, 174, 415, 50 and 506 oranges.
+test "a wholesale market's bars are in order of size, and keep their numbers and their points" {
+  tab = open_game("/?wholesale=7")
+  play(tab, [175, 70, 91, 28])
+  expect tab.texts(css(".chart .name")) == ["4", "2", "1", "3"]
+  expect tab.texts(css(".chart .points")) == ["80", "50", "100", "20"]
+  expect tab.name_of(css(".bar:nth-of-type(1)"))
+    == "Stack 4, 80 points. 25 in view + 10 hidden = 35. You said 28."
+
+  // The axis goes up to 500, so an orange is 0.32 high.
+  expect tab.attribute(css(".guesses polyline"), "points")
+    == "51.2,161 85.6,147.6 120,114 154.4,140.9"
+}
+
+test "a whole wholesale day's bars rise from left to right" {
+  set_time_limit(120s)
+  tab = open_game("/?wholesale=7")
+  play(tab, guesses_at(7))
+  expect tab.texts(css(".chart .name")).join(" ") == "4 9 2 7 1 8 3 10 5 6"
+  expect tab.texts(css(".chart .points")) == List.filled(10, "100")
+  for slot in 2..=10 {
+    (left, right) = (".bar:nth-of-type({slot - 1}) .inside", ".bar:nth-of-type({slot}) .inside")
+    expect number_in(tab, left, "x") < number_in(tab, right, "x")
+    expect number_in(tab, left, "y") > number_in(tab, right, "y")
+  }
 }
