@@ -10,6 +10,6 @@
 .masthead h1 { flex: 100 1 auto; margin: 0; font-size: clamp(1.35rem, 3vw, 1.9rem); }
 
 .toolbar { display: flex; flex: 1 1 auto; flex-wrap: wrap; align-items: center; gap: 0.25rem 1rem; }
-.market-switch { display: flex; flex: 1 1 16.5rem; align-items: center; gap: 0.25rem; white-space: nowrap; }
+.market-switch { display: flex; flex: 1 0 auto; min-width: 16rem; align-items: center; gap: 0.25rem; white-space: nowrap; }
 .market-name { margin-left: auto; font-size: 0.85rem; }
 main > :global([role="tabpanel"]) { margin: 0; padding: 0; }

@@ -151,3 +151,12 @@ test "on every screen, Tab reaches each tooltip that the pointer can" {
 
   expect tips.size == tab.count(css("[data-tip]")) and tips.size > rounds
 }
+
+test "on a laptop the header is one row, so the whole stall fits under it" {
+  tab = open_game("/?wholesale=9999")
+  for (width, height) in [(1366, 620), (1280, 720), (1920, 1000)] {
+    tab.resize(width, height)
+    stall = tab.bounding_box(css(".stall"))
+    expect stall.y + stall.height <= F64(height)
+  }
+}
