@@ -129,12 +129,12 @@ fn habit_for(overall: Int, small: Int, large: Int, is_repeated: Bool, points: In
 }
 
 // At least half of the numbers are that low, and at least half are that high.
-spec fn is_middle(middle: Int, numbers: [Int]) -> Bool {
+pub spec fn is_middle(middle: Int, numbers: [Int]) -> Bool {
   2 * numbers.count(number => number <= middle) >= numbers.size
     and 2 * numbers.count(number => number >= middle) >= numbers.size
 }
 
-fn median(numbers: [Int]) -> Int {
+pub fn median(numbers: [Int]) -> Int {
   require not numbers.is_empty()
   claim numbers.any(number => number <= result) and numbers.any(number => number >= result)
   claim is_middle(result, numbers)

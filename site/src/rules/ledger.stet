@@ -1,0 +1,126 @@
+// The ledger has the first finish of each wholesale market, and says which shapes fool the player.
+import json { Json }
+import ./day { Day, Outcome }
+import ./habit { inside_percent, is_middle, median }
+import ./market { MarketNumber, round_count }
+import ./shape { Form }
+
+const shown_count = 20
+
+type Points = Int where 0 <= it <= 100
+
+// How one guess went. `share` is the percentage of the hidden fruit that it allowed for.
+pub data Mark { form: Form, points: Points, share: Int }
+
+// The names are short so that a browser has room for every market's marks.
+pub Mark is Json {
+  form as "f"
+  points as "p"
+  share as "s"
+}
+
+fn mark_for(outcome: Outcome) -> Mark {
+  Mark { form: outcome.form, points: outcome.points(), share: inside_percent(outcome) }
+}
+
+pub data Entry { key number: MarketNumber, marks: List<Mark> }
+
+pub fn Entry.score(self) -> Int { @marks.sum(mark => mark.points) }
+
+// The entries are in the order that they were made in, and only `enter` can touch them.
+pub type Ledger { entries: Map<MarketNumber, List<Mark>> }
+pub Ledger is Json
+
+pub fn Ledger.new() -> Ledger { Ledger { entries: Map() } }
+
+pub fn Ledger.has(self, number: MarketNumber) -> Bool { @entries.has(number) }
+
+// Whether this day belongs in the ledger, and isn't there yet.
+pub fn Ledger.awaits(self, day: Day) -> Bool {
+  day.market().kind == :wholesale and day.round() is none and not @has(day.market().number)
+}
+
+pub fn Ledger.enter(edit self, day: Day) {
+  spec number = day.market().number
+  spec is_due = day.market().kind == :wholesale
+    and day.outcomes.size == round_count
+    and not (old @entries).has(number)
+
+  claim if is_due {
+    @entries.keys() == (old @entries).keys() + [number]
+      and @entries[number] == day.outcomes.map(mark_for)
+      and @entries[number].sum(mark => mark.points) == day.points()
+  } else {
+    identical(self, old self)
+  }
+
+  // Whatever is played, no entry is ever lost or changed.
+  claim every earlier, marks in old @entries { @entries.get(earlier) == marks }
+
+  if @awaits(day) { @entries[day.market().number] = day.outcomes.map(mark_for) }
+}
+
+// The entries that are shown, oldest first. `withheld` is a market whose last count is still going.
+pub fn Ledger.latest(self, withheld: MarketNumber?) -> List<Entry> {
+  spec known = @entries.keys().filter(number => withheld != number)
+  claim result.map(entry => entry.number) == known[max(known.size - 20, 0)..]
+  claim every entry in result { @entries.get(entry.number) == entry.marks }
+
+  numbers = @entries.keys().filter(number => withheld != number)
+  numbers[max(numbers.size - shown_count, 0)..].map(number => Entry {
+    number,
+    marks: @entries[number],
+  })
+}
+
+// The numbers that a new wholesale market is drawn from.
+pub fn Ledger.numbers_to_draw(self, today: MarketNumber) -> List<MarketNumber> {
+  claim not result.is_empty() and not result.has(today)
+
+  spec has_fresh = any number: MarketNumber { number != today and not @has(number) }
+  claim every number: MarketNumber {
+    result.has(number) == (number != today and not (has_fresh and @has(number)))
+  }
+
+  others = List.filled_by(9999, i => MarketNumber(i + 1)).filter(number => number != today)
+  fresh = others.filter(number => not @has(number))
+  if fresh.is_empty() { others } else { fresh }
+}
+
+// How the player does at one shape, sold or whole. `points` and `share` are medians.
+pub data Standing { form: Form, stacks: Int, points: Int, share: Int }
+
+// It's none if no stack of that shape was guessed.
+pub fn standing_at(form: Form, entries: [Entry]) -> Standing? {
+  spec guessed = entries.flat_map(entry => entry.marks).filter(mark => mark.form == form)
+  claim (result is none) == guessed.is_empty()
+  claim if result is some(standing) {
+    standing.form == form
+      and standing.stacks == guessed.size
+      and is_middle(standing.points, guessed.map(mark => mark.points))
+      and is_middle(standing.share, guessed.map(mark => mark.share))
+  }
+
+  marks = entries.flat_map(entry => entry.marks).filter(mark => mark.form == form)
+  if marks.is_empty() { return none }
+  Standing {
+    form,
+    stacks: marks.size,
+    points: median(marks.map(mark => mark.points)),
+    share: median(marks.map(mark => mark.share)),
+  }
+}
+
+// The shapes that fool the player most. There are none if they all tie.
+pub fn most_fooling(standings: [Standing]) -> List<Standing> {
+  claim every it: Standing {
+    result.has(it)
+      == (standings.has(it)
+        and standings.all(other => other.points >= it.points)
+        and standings.any(other => other.points > it.points))
+  }
+
+  lowest = standings.map(it => it.points).min() else return []
+  if standings.all(it => it.points == lowest) { return [] }
+  standings.filter(it => it.points == lowest)
+}
