@@ -2,14 +2,16 @@
 import json { Json }
 import storage
 import ./rules/day { Day, Guess, Outcome }
+import ./rules/ledger { Ledger }
 import ./rules/market { Market, MarketKind, MarketNumber }
 import ./rules/shape { Shape }
 import ./rules/stack { Stack }
 import ./scene/exhibit { Exhibit }
 import ./scene/timeline
 
-// Each best is the most points that a whole day of that kind has earned.
-data Saved { day: Day, street_best: Int = 0, wholesale_best: Int = 0 }
+// Each best is the most points that a whole day of that kind has earned. A day `is_replay` if its
+// market was in the ledger already when its latest guess was made.
+data Saved { day: Day, street_best: Int = 0, wholesale_best: Int = 0, is_replay: Bool = false }
 Saved is Json { street_best as "best" }
 
 fn Saved.best_at(self, kind: MarketKind) -> Int {
@@ -26,6 +28,11 @@ var first_market = Market { kind: :street, number: random_number() }
 live saved =
   storage.slot("day", Saved { day: Day(@first_market) }, on.outside_change: @step = :waiting)
 
+// The ledger is saved apart from the day, so that it outlasts a day that's spoiled, or that's saved
+// by a tab with an older version of the page.
+live book = storage.slot("ledger", Ledger())
+
+pub live is_replay = @saved.value.is_replay
 pub live day = @saved.value.day
 pub live today = @day.market()
 pub live best = @saved.value.best_at(@today.kind)
@@ -68,6 +75,12 @@ fn random_number() -> MarketNumber { 1 + Random.below(9999) }
 
 // A market of that kind, with any number but today's.
 pub fn other_market(kind: MarketKind) -> Market {
+  if kind == :wholesale {
+    @book.read_again()
+    numbers = @book.value.numbers_to_draw(@today.number)
+    return Market { kind, number: numbers[Random.below(numbers.size)] }
+  }
+
   var number = random_number()
   while number == @today.number { number = random_number() }
   Market { kind, number }
@@ -132,18 +145,37 @@ pub fn make_guess(guess: Guess) {
   @seconds = if @phase == :looking { timeline.shutter_is_up } else { 0.0 }
 
   known = @day
-  @step = if @saved.change(it => it.record(known, outcome)) { :counting } else { :waiting }
+  was_entered = is_in_ledger(@today)
+  is_recorded = @saved.change(it => it.record(known, outcome, was_entered))
+  enter_day()
+  @step = if is_recorded { :counting } else { :waiting }
   if @step == :counting and Window.matches_media("(prefers-reduced-motion: reduce)") {
     finish_count()
   }
 }
 
+fn is_in_ledger(place: Market) -> Bool {
+  if place.kind != :wholesale { return false }
+  @book.read_again()
+  @book.value.has(place.number)
+}
+
+// Enters today in the ledger, if it's due there.
+fn enter_day() {
+  known = @day
+  if not @is_replay and @book.value.awaits(known) { @book.change(it => it.enter(known)) }
+}
+
+// The last visit may have saved its tenth guess, and then failed to save the ledger.
+task enter_saved_day { enter_day() }
+
 // A guess is refused if another tab has moved on from the day that it was made in.
-fn Saved.record(edit self, known: Day, outcome: Outcome) -> Bool {
+fn Saved.record(edit self, known: Day, outcome: Outcome, was_entered: Bool) -> Bool {
   claim result == (old @day == known and known.has_looked)
   claim if result { @day.outcomes == known.outcomes + [outcome] } else { @day == old @day }
 
   claim @day.market() == old @day.market()
+  claim @is_replay == if result { was_entered } else { old @is_replay }
 
   // Only a finished day can set a best score, for its own kind, and a worse one never lowers it.
   claim every kind: MarketKind {
@@ -156,6 +188,7 @@ fn Saved.record(edit self, known: Day, outcome: Outcome) -> Bool {
   }
 
   if @day != known or not @day.answer(outcome) { return false }
+  @is_replay = was_entered
   if @day.round() is not none { return true }
   match @day.market().kind {
     :street => @street_best = max(@street_best, @day.points())

@@ -1,6 +1,10 @@
+import json
 import random
 import test_tabs { BrowserTab, css, open_tab, role, wait }
-import ./helpers { answer, figures, finish, guess, guesses_at, open_game, play }
+import ./helpers {
+  answer, figures, finish, guess, guesses_at, is_marked_as_replay, market_name, open_game,
+  outcomes_at, play, saved_entries, store_nine,
+}
 
 with test_tabs
 
@@ -207,6 +211,7 @@ test "an old save loads as a street market's, and each kind keeps its own best s
   expect tab.is_visible("Market 7") and figures(tab) == ["592 / 1000", "592"]
 
   tab.visit("/?wholesale=7")
+  expect saved_entries(tab) == []
   finish(tab, guesses_at(7, doubled: shape.Form.all))
   expect figures(tab) == ["500 / 1000", "500"]
 
@@ -217,4 +222,88 @@ test "an old save loads as a street market's, and each kind keeps its own best s
   tab.visit("/?market=7")
   finish(tab, helpers.old_guesses)
   expect figures(tab) == ["592 / 1000", "592"]
+  expect saved_entries(tab) == ["7: 500", "8: 1000"] and not is_marked_as_replay(tab)
+}
+
+// The tenth stack of wholesale 7 holds 506, and the first nine have been guessed exactly.
+fn open_tenth_look() -> BrowserTab {
+  tab = open_game("/")
+  store_nine(tab, 7, outcomes_at(7))
+  tab.click("Show stack 10")
+  tab
+}
+
+test "a wholesale day is entered at its tenth guess, even if its count is cut short" {
+  tab = open_tenth_look()
+  expect saved_entries(tab) == []
+  guess(tab, 253)
+  expect saved_entries(tab) == ["7: 950"]
+  tab.reload()
+  expect saved_entries(tab) == ["7: 950"] and not is_marked_as_replay(tab)
+}
+
+test "a replay isn't entered and says so, even if its guesses are the same" {
+  tab = open_tenth_look()
+  answer(tab, 253)
+  store_nine(tab, 7, outcomes_at(7))
+  tab.click("Show stack 10")
+  answer(tab, each(253, 506))
+  tab.click("See your day")
+  expect saved_entries(tab) == ["7: 950"] and is_marked_as_replay(tab)
+}
+
+test "a tab that slept through a finish neither replaces its entry nor loses it" {
+  elsewhere = open_tab("/", browser: "other")
+  store_nine(elsewhere, 7, outcomes_at(7))
+  elsewhere.click("Show stack 10")
+  answer(elsewhere, 253)
+
+  tab = open_game("/")
+  (number, entries) = each((7, "7: 950"), (8, "7: 950, 8: 1000"))
+  store_nine(tab, number, outcomes_at(number))
+  tab.click("Show stack 10")
+  tab.store(:local, "ledger", elsewhere.stored(:local, "ledger"), is_heard: false)
+  answer(tab, guesses_at(number)[9])
+  tab.click("See your day")
+  expect saved_entries(tab).join(", ") == entries and is_marked_as_replay(tab) == (number == 7)
+}
+
+test "a tenth guess that's refused, since another tab has left that market, isn't entered" {
+  tab = open_tenth_look()
+  tab.store(:local, "day", `{"day":{"market":8,"outcomes":[],"has_looked":false}}`, is_heard: false)
+  guess(tab, 506)
+  expect market_name(tab) == "Market 8" and saved_entries(tab) == []
+}
+
+test "a day that was saved without its entry is entered at the next visit" {
+  tab = open_tenth_look()
+  answer(tab, 506)
+  tab.store(:local, "ledger", none, is_heard: false)
+  tab.visit(each("/", "/?wholesale=8"))
+  expect saved_entries(tab) == ["7: 1000"]
+}
+
+test "the ledger outlasts a day that's spoiled, or saved by the older page" {
+  tab = open_tenth_look()
+  answer(tab, 506)
+  tab.store(:local, "day", each("oranges", helpers.old_save))
+  tab.visit("/?market=8")
+  play(tab, [30])
+  expect saved_entries(tab) == ["7: 1000"]
+}
+
+test "a drawn wholesale number avoids every one in the ledger, however old" {
+  set_time_limit(120s)
+  var full = Ledger()
+  outcomes = outcomes_at(7)
+  for number in 1..=9999 {
+    if number != 41 and number != 42 { full.enter(helpers.day_at(number, outcomes)) }
+  }
+
+  tab = open_game("/?wholesale=41")
+  tab.store(:local, "ledger", json.encode(full), is_heard: false)
+  for name in ["Wholesale 42", "Wholesale 41"] {
+    tab.click("New market")
+    expect market_name(tab) == name
+  }
 }

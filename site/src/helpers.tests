@@ -1,6 +1,8 @@
 // Steps and readings that the page tests share.
+import json
 import test_tabs { BrowserTab, css, open_blank_tab, wait }
-import ./rules/day { Outcome }
+import ./rules/day { Day, Outcome }
+import ./rules/ledger { Ledger }
 import ./rules/market { Market, MarketNumber, round_count }
 import ./rules/shape { Form }
 import ./scene/exhibit { Exhibit }
@@ -52,6 +54,25 @@ pub fn guesses_at(number: MarketNumber, doubled: [Form] = []) -> List<Int> {
   outcomes_at(number, doubled).map(it => it.guess)
 }
 
+pub fn day_at(number: MarketNumber, outcomes: [Outcome]) -> Day {
+  var day = Day(Market { kind: :wholesale, number })
+  for outcome in outcomes { expect day.look() and day.answer(outcome) }
+  day
+}
+
+// Saves a wholesale day that has had its first nine guesses, which is quicker than playing them.
+pub fn store_nine(tab: BrowserTab, number: MarketNumber, outcomes: [Outcome]) {
+  tab.store(:local, "day", `{"day":` + json.encode(day_at(number, outcomes[..9])) + "}")
+}
+
+// The number and the score of each of the latest entries that have been saved.
+pub fn saved_entries(tab: BrowserTab) -> List<Text> {
+  saved = json.decode<Ledger>(tab.stored(:local, "ledger") else return [])
+  saved.latest(none).map(entry => "{entry.number}: {entry.score()}")
+}
+
+pub fn is_marked_as_replay(tab: BrowserTab) -> Bool { tab.has_text(css("body"), "wasn't entered") }
+
 // Closing time has a second button of the same name.
 pub fn click_in_header(tab: BrowserTab, button: Str) {
   tab.click(css(".masthead button", text: button))
@@ -68,7 +89,7 @@ pub fn number_in(tab: BrowserTab, selector: Str, name: Str) -> F64 {
 // The page saved this before there were wholesale markets, once market 7 was finished.
 pub const old_guesses = [20, 60, 90, 150, 160, 170, 220, 250, 300, 400]
 
-const old_save = `{"day":{"market":7,"outcomes":[`
+pub const old_save = `{"day":{"market":7,"outcomes":[`
   + `{"form":"square","is_part_sold":false,"seen":16,"hidden":14,"guess":20},`
   + `{"form":"triangle","is_part_sold":false,"seen":49,"hidden":35,"guess":60},`
   + `{"form":"ridge","is_part_sold":false,"seen":45,"hidden":70,"guess":90},`

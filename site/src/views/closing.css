@@ -1,5 +1,6 @@
 .closed-stall { container-type: inline-size; overflow: hidden; border-radius: var(--radius); background: radial-gradient(at 50% 35%, #2c5545, #12281f); }
 .receipt { margin: 0.5rem clamp(0.5rem, 3%, 2rem) 1.75rem; padding: 0.5rem 0.75rem; border-radius: 6px; background: var(--card); }
+.not-entered { margin: 0.75rem 0 0.25rem; font-size: 0.9rem; font-weight: 600; text-align: center; }
 
 dd small { color: var(--muted-foreground); font-size: 1.1rem; }
 

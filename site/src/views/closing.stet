@@ -25,7 +25,7 @@ fn line_for(round: Int, outcome: Outcome) -> Line {
   }
 }
 
-pub view Receipt(outcomes: [Outcome]) {
+pub view Receipt(outcomes: [Outcome], is_replay: Bool) {
   live lines = List.filled_by(outcomes.size, i => line_for(i + 1, outcomes[i]))
   live columns = [
     data_table.column("round", "No."),
@@ -42,6 +42,9 @@ pub view Receipt(outcomes: [Outcome]) {
     <Canopy/>
     <div class="receipt">
       <data_table.Table table={@table} label="The day's stacks" cards={false}/>
+      if is_replay {
+        <p class="not-entered">"This day wasn't entered in the ledger, which keeps only your first finish at each wholesale market."</p>
+      }
     </div>
   </section>
 }

@@ -44,7 +44,7 @@ pub view Play() {
 
   <div class="workspace" class.closed={game.is_closed}>
     if game.is_closed {
-      <Receipt outcomes={game.day.outcomes}/>
+      <Receipt outcomes={game.day.outcomes} is_replay={game.is_replay}/>
     } else {
       <Stage/>
     }
