@@ -6,12 +6,14 @@ import widgets/tooltips
 import ./game
 import ./invitation
 import ./views/back_room { BackRoom }
+import ./views/ledger_room { LedgerRoom }
 import ./views/other_kind { OtherKind }
 import ./views/play { Play }
 
 table Room | title: Str {
   stall    | "Market stall"
   back     | "Back room"
+  ledger   | "Ledger"
 }
 
 var room = Room.stall
@@ -38,7 +40,11 @@ view Page() {
     </header>
     <main>
       <tabs.Panel id="rooms">
-        if @room == :stall { <Play/> } else { <BackRoom/> }
+        match @room {
+          :stall => <Play/>
+          :back => <BackRoom/>
+          :ledger => <LedgerRoom entries={game.entries}/>
+        }
       </tabs.Panel>
     </main>
     <tooltips.Tooltips/>

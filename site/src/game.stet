@@ -71,6 +71,10 @@ pub live counts = @exhibit.counted_in(timeline.pose_at(@seconds, @exhibit.slices
 // A round's outcome is kept off the chart until its count has ended.
 pub live revealed = @day.outcomes[..@day.outcomes.size - if @phase == :counting { 1 } else { 0 }]
 
+// Nor does a day show in the ledger until its last count has ended.
+live is_being_entered = @phase == :counting and @today.kind == :wholesale and not @is_replay
+pub live entries = @book.value.latest(if @is_being_entered { @today.number } else { none })
+
 fn random_number() -> MarketNumber { 1 + Random.below(9999) }
 
 // A market of that kind, with any number but today's.

@@ -259,13 +259,13 @@ test "a tab that slept through a finish neither replaces its entry nor loses it"
   answer(elsewhere, 253)
 
   tab = open_game("/")
-  (number, entries) = each((7, "7: 950"), (8, "7: 950, 8: 1000"))
+  (number, expected) = each((7, "7: 950"), (8, "7: 950, 8: 1000"))
   store_nine(tab, number, outcomes_at(number))
   tab.click("Show stack 10")
   tab.store(:local, "ledger", elsewhere.stored(:local, "ledger"), is_heard: false)
   answer(tab, guesses_at(number)[9])
   tab.click("See your day")
-  expect saved_entries(tab).join(", ") == entries and is_marked_as_replay(tab) == (number == 7)
+  expect saved_entries(tab).join(", ") == expected and is_marked_as_replay(tab) == (number == 7)
 }
 
 test "a tenth guess that's refused, since another tab has left that market, isn't entered" {

@@ -43,7 +43,9 @@ pub view Receipt(outcomes: [Outcome], is_replay: Bool) {
     <div class="receipt">
       <data_table.Table table={@table} label="The day's stacks" cards={false}/>
       if is_replay {
-        <p class="not-entered">"This day wasn't entered in the ledger, which keeps only your first finish at each wholesale market."</p>
+        <p class="not-entered">
+          "This day wasn't entered in the ledger, which keeps only your first finish at each wholesale market."
+        </p>
       }
     </div>
   </section>

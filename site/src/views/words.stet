@@ -68,6 +68,15 @@ table advice_for(habit: Habit) -> Str {
   :over                        => "A pyramid fills only about a third of its box."
 }
 
+pub fn fooled_by(forms: [Form]) -> Text {
+  names = forms.map(form => form.title)
+  match names.size {
+    0 => "No shape fools you more than another"
+    1 => "Fools you most: {names[0]}"
+    else => "Fool you most: {names[..names.size - 1].join(", ")} and {names[names.size - 1]}"
+  }
+}
+
 // What a screen reader calls the chart.
 pub fn chart_in_words(outcomes: [Outcome]) -> Text {
   if outcomes.is_empty() { return "An empty chart" }

@@ -1,0 +1,202 @@
+import json
+import test_tabs { BrowserTab, css, role, wait }
+import ../helpers {
+  answer, day_at, figures, finish, guess, guesses_at, is_marked_as_replay, open_game, outcomes_at,
+  play, store_nine,
+}
+import ../rules/day { Outcome }
+import ../rules/ledger { Ledger }
+import ../rules/market { MarketNumber }
+
+with test_tabs
+
+// What the ledger shows. Each of `shapes` is a row of its table, less the shape's name.
+data Shown { numbers: List<Text>, scores: List<Text>, shapes: List<Text>, fooling: List<Text> }
+
+fn read_ledger(tab: BrowserTab) -> Shown {
+  tab.click("Ledger")
+  shown = Shown {
+    numbers: tab.texts(css(".entry-number")),
+    scores: tab.texts(css(".entry-score")),
+    shapes: tab.texts(css("tbody td")).chunks(4).list().map(row => row[1..].join(" ")),
+    fooling: tab.texts(css(".fooling")),
+  }
+
+  expect tab.has_text(css("main"), "To fill it, finish a day") == shown.scores.is_empty()
+  tab.click("Market stall")
+  shown
+}
+
+const nothing = Shown { numbers: [], scores: [], shapes: [], fooling: [] }
+const no_shape = "No shape fools you more than another"
+
+fn finish_quickly(tab: BrowserTab, number: MarketNumber, outcomes: [Outcome]) {
+  store_nine(tab, number, outcomes)
+  tab.click("Show stack 10")
+  answer(tab, outcomes[9].guess)
+  tab.click("See your day")
+}
+
+test "an empty ledger says how to fill it, and an exact day names no shape" {
+  set_time_limit(120s)
+  expect read_ledger(helpers.open_old_save()) == nothing
+
+  tab = open_game("/?wholesale=7")
+  expect read_ledger(tab) == nothing
+  finish(tab, guesses_at(7))
+  expect read_ledger(tab) == Shown {
+    numbers: ["7"],
+    scores: ["1000"],
+    shapes: List.filled(5, "2 100 100%"),
+    fooling: [no_shape],
+  }
+}
+
+// Wholesale 7's ridges show 60 of 175 and 187 of 902, so double allows for 252% and 226%.
+test "a day shows after its last count, and stays as it is through reloads and a replay" {
+  set_time_limit(120s)
+  tab = open_game("/?wholesale=7")
+  guesses = guesses_at(7, doubled: [:ridge])
+  play(tab, guesses[..9])
+  tab.click("Next stack")
+  guess(tab, guesses[9])
+  expect read_ledger(tab) == nothing
+  wait(10s)
+  first = Shown {
+    numbers: ["7"],
+    scores: ["900"],
+    shapes: ["2 100 100%", "2 100 100%", "2 50 239%", "2 100 100%", "2 100 100%"],
+    fooling: ["Fools you most: Long ridge"],
+  }
+
+  for _ in 0..3 {
+    expect read_ledger(tab) == first and not is_marked_as_replay(tab)
+    tab.reload()
+  }
+
+  tab.click("Play again")
+  tab.visit("/?wholesale=7")
+  play(tab, guesses_at(7)[..9])
+  tab.click("Next stack")
+  guess(tab, guesses[9])
+  expect read_ledger(tab) == first
+  wait(10s)
+  tab.click("See your day")
+  for _ in 0..2 {
+    expect figures(tab) == ["1000 / 1000", "1000"] and is_marked_as_replay(tab)
+    expect read_ledger(tab) == first
+    tab.reload()
+  }
+
+  tab.visit("/?wholesale=8")
+  finish(tab, guesses_at(8, doubled: [:wedge]))
+  both = read_ledger(tab)
+  expect both.numbers == ["7", "8"]
+    and both.scores == ["900", "900"]
+    and not is_marked_as_replay(tab)
+  expect both.shapes.map(row => row.words().list()[..2].join(" "))
+    == ["4 100", "4 100", "4 75", "4 100", "4 75"]
+  expect both.fooling == ["Fool you most: Long ridge and Corner wedge"]
+}
+
+test "only the latest twenty entries show, but an older market still isn't entered again" {
+  set_time_limit(120s)
+  tab = open_game("/?wholesale=1")
+  finish(tab, outcomes_at(1).map(it => it.seen))
+  expect tab.texts(css(".verdict")) == ["You count the skin"]
+  expect read_ledger(tab).shapes.count(row => row.ends_with(" 0%")) == 5
+
+  for number in 2..=21 { finish_quickly(tab, number, outcomes_at(number)) }
+  latest = Shown {
+    numbers: List.filled_by(20, i => "{i + 2}"),
+    scores: List.filled(20, "1000"),
+    shapes: List.filled(5, "40 100 100%"),
+    fooling: [no_shape],
+  }
+
+  expect read_ledger(tab) == latest and not is_marked_as_replay(tab)
+  finish_quickly(tab, 1, outcomes_at(1))
+  expect read_ledger(tab) == latest and is_marked_as_replay(tab)
+}
+
+test "an unfinished day isn't entered, the ledger holds a look, and two tabs make one entry" {
+  set_time_limit(120s)
+  first = open_game("/?wholesale=7")
+  guesses = guesses_at(7)
+  play(first, guesses[..9])
+  first.visit("/?market=7")
+  first.click("Leave this market")
+  expect read_ledger(first) == nothing
+
+  first.visit("/?wholesale=7")
+  play(first, guesses[..9])
+  first.click("Next stack")
+  wait(2400ms)
+  expect first.texts(css(".countdown text")) == ["4"]
+  first.click("Ledger")
+  wait(10s)
+  first.click("Market stall")
+  expect first.texts(css(".countdown text")) == ["4"]
+
+  second = open_game("/")
+  answer(second, guesses[9])
+  for tab in [first, second] { expect read_ledger(tab).scores == ["1000"] }
+  expect first.count(css("input")) == 0 and first.is_visible("Closing time")
+  expect not is_marked_as_replay(first)
+}
+
+test "when nothing can be saved, the ledger lasts for the visit" {
+  set_time_limit(120s)
+  tab = open_game("/?wholesale=7")
+  tab.set_storage_full(true)
+  finish(tab, guesses_at(7))
+  tab.click("Play again")
+  play(tab, [30])
+  expect read_ledger(tab).scores == ["1000"]
+}
+
+// The first scores 500, and the rest 1000.
+fn open_full_ledger() -> BrowserTab {
+  var full = Ledger()
+  full.enter(day_at(9999, outcomes_at(7, doubled: Form.all)))
+  exact = outcomes_at(7)
+  for number in 9980..9999 { full.enter(day_at(number, exact)) }
+
+  tab = open_game()
+  tab.store(:local, "ledger", json.encode(full))
+  tab.click("Ledger")
+  tab
+}
+
+test "each score and its market's number can be read from the keyboard, oldest first" {
+  set_time_limit(120s)
+  tab = open_full_ledger()
+  tab.focus(css(".masthead button", text: "Wholesale"))
+  var tips = List<Text>()
+  for _ in 0..22 {
+    tab.press("tab")
+    wait(400ms)
+    tips.extend(tab.texts(role(:tooltip)))
+  }
+
+  expect tips
+    == ["Wholesale 9999: 500 points"]
+      + List.filled_by(19, i => "Wholesale {9980 + i}: 1,000 points")
+}
+
+test "a full ledger's columns are to scale, and its figures are clear of each other at any width" {
+  set_time_limit(120s)
+  tab = open_full_ledger()
+  for width in 320..=1400 by 40 {
+    tab.resize(width, 900)
+    columns = tab.bounding_boxes(css(".entry .column"))
+    expect columns[0].height > 50.0 and (2.0 * columns[0].height - columns[1].height).abs() < 1.0
+    for kind in [".entry-score", ".entry-number"] {
+      labels = tab.bounding_boxes(css(kind))
+      for i in 1..20 { expect labels[i - 1].x + labels[i - 1].width < labels[i].x }
+    }
+
+    (card, cell) = (tab.bounding_box(css(".shapes")), tab.bounding_box(css("thead th:last-child")))
+    expect cell.x + cell.width < card.x + card.width and not tab.overflows_horizontally(css("html"))
+  }
+}
