@@ -307,3 +307,61 @@ test "a drawn wholesale number avoids every one in the ledger, however old" {
     expect market_name(tab) == name
   }
 }
+
+type Turn = replay | step_on | reload | walk_out
+
+fn take_turn(tab: BrowserTab, turn: Turn, number: Int) {
+  if is_asking(tab) {
+    return tab.click(if turn == :walk_out { "Leave this market" } else { "Stay" })
+  }
+
+  match turn {
+    :replay => if tab.count(css("input[required]")) == 0 {
+      store_nine(tab, 1 + number % 4, List.filled(9, Outcome {
+        form: :ridge,
+        is_part_sold: false,
+        seen: 1,
+        hidden: 1,
+        guess: 1,
+      }))
+    }
+    :reload => tab.reload()
+    :walk_out => tab.visit("/?market={number}")
+    :step_on => {
+      if tab.count(css("input[required]")) == 0 { wait(10s) }
+      if tab.count(css("input[required]")) > 0 {
+        guess(tab, number)
+      } else {
+        tab.click(css(".panel .primary"))
+      }
+    }
+  }
+}
+
+test "whatever two tabs do, the ledger has just each wholesale market's first finish" {
+  set_time_limit(120s)
+  var rng = random.new(each(1..=2)), first_finishes = Map<Int, Int>()
+  tabs = [open_game(), open_game("/")]
+  for _ in 0..80 {
+    turn = [
+      Turn.replay,
+      :replay,
+      :step_on,
+      :step_on,
+      :step_on,
+      :step_on,
+      :step_on,
+      :reload,
+      :walk_out,
+    ][rng.below(9)]
+    take_turn(tabs[rng.below(2)], turn, rng.between(1, 999))
+    played = json.decode<Saved>(tabs[0].stored(:local, "day") else "").day
+    if played.market().kind == :wholesale and played.outcomes.size == 10 {
+      _ = first_finishes.get_or_insert(played.market().number, played.points())
+    }
+
+    expect saved_entries(tabs[0]) == first_finishes.map((number, score) => "{number}: {score}")
+  }
+
+  expect first_finishes.size >= 2
+}
