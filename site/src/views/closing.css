@@ -9,3 +9,7 @@ dd small { color: var(--muted-foreground); font-size: 1.1rem; }
   .receipt :global(tr > :is(:nth-child(1), :nth-child(3), :nth-child(4))) { display: none; }
   .receipt :global(tr > *) { min-width: 0; padding-inline: 0.15rem; font-size: 0.85rem; }
 }
+
+@container (width > 43rem) {
+  .receipt :global(tr > :last-child) { padding-inline-end: 0.75rem; }
+}

@@ -1,4 +1,4 @@
-import test_tabs { BrowserTab, css, wait }
+import test_tabs { BrowserTab, css, role, wait }
 import ../helpers { answer, figures, open_game, play }
 
 with test_tabs
@@ -82,4 +82,19 @@ test "the whole receipt is in sight at every width, from a small phone's up" {
     tab.resize(width, 900)
     expect cut_off(tab) < 1.0 and not tab.overflows_horizontally(css("html"))
   }
+}
+
+test "a wholesale receipt is in sight at every width too, and a wide one has a margin by its points" {
+  set_time_limit(120s)
+  tab = open_game("/?wholesale=7")
+  helpers.finish(tab, List.filled(10, 9999))
+  for width in 320..=1400 by 12 {
+    tab.resize(width, 900)
+    expect cut_off(tab) < 1.0 and not tab.overflows_horizontally(css("html"))
+  }
+
+  // The heading's button reaches 6 pixels past its word, and so past the figures under it.
+  (frame, heading) =
+    (tab.bounding_box(css(".receipt table")), tab.bounding_box(role(:button, "Points")))
+  expect frame.x + frame.width - heading.x - heading.width >= 4.0
 }
