@@ -65,7 +65,7 @@ pub view Chart(
   <ul class="legend">
     <li class="seen">"In view: the skin"</li>
     <li class="inside">"Hidden: the inside"</li>
-    if current is none { <li class="guessed">"Your guess, and its points"</li> }
+    if current is none { <li class="guessed">"Guess and points"</li> }
   </ul>
 }
 
