@@ -60,9 +60,13 @@ pub fn day_at(number: MarketNumber, outcomes: [Outcome]) -> Day {
   day
 }
 
-// Saves a wholesale day that has had its first nine guesses, which is quicker than playing them.
+// Saves a wholesale day that has had these guesses, which is quicker than playing them.
+pub fn store_day(tab: BrowserTab, number: MarketNumber, outcomes: [Outcome]) {
+  tab.store(:local, "day", `{"day":` + json.encode(day_at(number, outcomes)) + "}")
+}
+
 pub fn store_nine(tab: BrowserTab, number: MarketNumber, outcomes: [Outcome]) {
-  tab.store(:local, "day", `{"day":` + json.encode(day_at(number, outcomes[..9])) + "}")
+  store_day(tab, number, outcomes[..9])
 }
 
 // The number and the score of each of the latest entries that have been saved.

@@ -18,3 +18,9 @@ stop:nth-child(3) { stop-color: color-mix(in oklab, var(--rim), var(--night) var
 .label text { fill: var(--chalk); stroke: #12281f; stroke-width: 5; stroke-linejoin: round; paint-order: stroke; text-anchor: middle; }
 .layer-total { font: 700 25px var(--font-heading); font-variant-numeric: lining-nums; }
 .label .working { fill: #b9cfc2; stroke: none; font-size: 15px; }
+
+/* A phone shrinks the whole stall, so there the labels take all the room that they have. */
+@container (max-width: 28rem) {
+  .layer-total { font-size: 30px; }
+  .label .working { fill: var(--chalk); font-size: 18px; word-spacing: -0.2em; }
+}

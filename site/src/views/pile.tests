@@ -162,3 +162,29 @@ test "once the layers are laid out, each one's total stands just under it" {
     expect 0.0 < total.y + total.height / 2.0 - layer.y - layer.height < total.height
   }
 }
+
+// These are the wholesale markets' largest stack, their tallest and their broadest, and a heap with
+// long sums under its layers.
+test "the largest counts can be read on a phone" {
+  set_time_limit(120s)
+  (number, round, total) = each((7514, 5, 997), (2, 9, 680), (58, 4, 946), (3, 5, 473))
+  tab = open_game("/")
+  tab.resize(360, 640)
+  helpers.store_day(tab, number, helpers.outcomes_at(number)[..round])
+  tab.click("Show stack {round + 1}")
+  guess(tab, 9999)
+  wait(10s)
+  expect figures(tab)[2] == "{total}" and not tab.overflows_horizontally(css("html"))
+
+  (stall, tally) = (tab.bounding_box(css(".stall")), tab.bounding_box(css(".layer-sum")))
+  expect stall.y >= -1.0 and tally.y + tally.height <= 640.0
+  for (kind, least_height) in [(".layer-total", 13.0), (".working", 8.0)] {
+    labels = tab.bounding_boxes(css(kind)).filter(label => label.width > 0.0)
+    expect labels.size >= 6
+    for i, label in labels {
+      expect label.height >= least_height and not labels[..i].any(other => other.overlaps(label))
+      expect stall.x < label.x and label.x + label.width < stall.x + stall.width
+      expect label.y + label.height < stall.y + stall.height
+    }
+  }
+}

@@ -34,8 +34,9 @@ pub view Play() {
   }
 
   // On a small screen the player may have scrolled down to the chart, or their keyboard may have.
+  // So may the focus, as it moves to the next button at the end of a count.
   task show_stall {
-    run while game.is_moving
+    run while game.is_moving or game.phase == :counted
     restart on game.phase
 
     await next_draw()
