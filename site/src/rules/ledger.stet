@@ -82,7 +82,10 @@ pub fn Ledger.numbers_to_draw(self, today: MarketNumber) -> List<MarketNumber> {
     result.has(number) == (number != today and not (has_fresh and @has(number)))
   }
 
-  others = List.filled_by(9999, i => MarketNumber(i + 1)).filter(number => number != today)
+  numbers = List.filled_by(9999, i => MarketNumber(i + 1))
+  prove every number: MarketNumber { numbers[number - 1] == number }
+  others = numbers.filter(number => number != today)
+  prove every number: MarketNumber { others.has(number) == (number != today) }
   fresh = others.filter(number => not @has(number))
   if fresh.is_empty() { others } else { fresh }
 }

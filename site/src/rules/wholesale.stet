@@ -16,6 +16,14 @@ data Lot { shape: Shape, sold: Percent }
 fn Lot.whole(self) -> Int { @shape.count_layers(@shape.side) }
 fn Lot.size(self) -> Int { @whole() - @whole() * @sold / 100 }
 
+spec fn Lot.is_within_limits(self) -> Bool {
+  30 <= @size() <= 1000
+    and @size() > @shape.size_of_layers(2)
+    and @shape.side >= 3
+    and @sold <= 50
+    and (@sold == 0 or 10 * @size() <= 9 * @whole())
+}
+
 // A taller triangle would have too many layers to label on a phone.
 table longest_side(form: Form) -> Int {
   :square   => 14
@@ -26,6 +34,10 @@ table longest_side(form: Form) -> Int {
 }
 
 fn draw_lot(form: Form, is_part_sold: Bool, edit rng: Rng) -> Lot {
+  claim result.shape.form == form
+    and (result.sold > 0) == is_part_sold
+    and result.is_within_limits()
+
   loop {
     side = u8(rng.between(3, longest_side(form)))
     stretch = if form == :ridge { u8(rng.between(3, 6)) } else { 0 }
@@ -41,6 +53,10 @@ fn draw_lot(form: Form, is_part_sold: Bool, edit rng: Rng) -> Lot {
 }
 
 fn draw_forms(edit rng: Rng) -> List<Form> {
+  claim result.size == round_count
+  claim every form: Form { result.count(it => it == form) == 2 }
+  claim every form in result[..4] { not form.is_in_corner() }
+
   var forms: List<Form> = [:square, :square, :triangle, :triangle, :ridge, :ridge]
   rng.shuffle(edit forms)
   forms.extend([:steps, :steps, :wedge, :wedge])
@@ -49,6 +65,9 @@ fn draw_forms(edit rng: Rng) -> List<Form> {
 }
 
 fn draw_heaps(edit rng: Rng) -> List<Bool> {
+  claim result.size == round_count and result.count(is_heap => is_heap) == 3
+  claim every is_heap in result[..4] { not is_heap }
+
   var is_heap = List.filled_by(round_count, round => round >= round_count - heap_count)
   rng.shuffle(edit is_heap[opening_count..])
   is_heap
@@ -65,6 +84,13 @@ fn rng_for(number: MarketNumber, index: Int) -> Rng { random.stream(-number, ind
 
 // About one draw of the sizes in four is varied enough.
 fn lots_for(number: MarketNumber) -> List<Lot> {
+  claim result.size == round_count
+  claim every lot in result { lot.is_within_limits() }
+  claim every form: Form { result.count(lot => lot.shape.form == form) == 2 }
+  claim every lot in result[..4] { lot.sold == 0 and not lot.shape.form.is_in_corner() }
+  claim result.count(lot => lot.sold > 0) == 3
+  claim is_varied(result.map(lot => lot.size()))
+
   var rng = rng_for(number, round_count)
   forms = draw_forms(edit rng)
   is_heap = draw_heaps(edit rng)
@@ -85,8 +111,54 @@ pub fn stack_for(number: MarketNumber, round: Round) -> Stack {
   spec sold = whole - result.oranges.size
   claim sold == 0 or 2 * sold <= whole <= 10 * sold
 
+  claim result.shape == lots_for(number)[round].shape
+    and result.oranges.size == lots_for(number)[round].size()
+
   lot = lots_for(number)[round]
   var stack = Stack(lot.shape), rng = rng_for(number, round)
+  spec unsold = stack.oranges
   if lot.sold > 0 { customers.serve(edit stack, lot.sold, edit rng) }
+  proof if not stack.is_tall() {
+    pigeonhole(stack.oranges.keys(), place => place, unsold.keys().filter(place => place.layer < 2))
+  }
+
   stack
+}
+
+spec fn is_whole(stack: Stack) -> Bool {
+  stack.oranges.size == stack.shape.size_of_layers(stack.shape.side)
+}
+
+// The limits that are about a day's ten stacks together.
+pub proof fn keeps_its_limits(number: MarketNumber, stacks: [Stack]) {
+  require stacks.size == 10
+  require every round, stack in stacks {
+    stack_for(number, round) returns _ and identical(stack, stack_for(number, round))
+  }
+
+  claim every form: Form { stacks.count(stack => stack.shape.form == form) == 2 }
+  claim every stack in stacks[..4] { is_whole(stack) and not stack.shape.form.is_in_corner() }
+  claim stacks.count(stack => not is_whole(stack)) == 3
+  claim every i in 0..10 {
+    every j in 0..i { stacks[i].oranges.size != stacks[j].oranges.size }
+  }
+
+  claim stacks.count(stack => stack.oranges.size < 100) >= 2
+  claim stacks.count(stack => stack.oranges.size > 600) >= 2
+
+  spec lots = lots_for(number)
+  prove every round, stack in stacks {
+    stack.shape == lots[round].shape
+      and stack.oranges.size == lots[round].size()
+      and is_whole(stack) == (lots[round].sold == 0)
+  }
+
+  prove identical(stacks.map(stack => stack.shape.form), lots.map(lot => lot.shape.form))
+  prove identical(stacks.map(stack => not is_whole(stack)), lots.map(lot => lot.sold > 0))
+
+  spec sizes = stacks.map(stack => stack.oranges.size)
+  prove identical(sizes, lots.map(lot => lot.size()))
+  prove is_varied(sizes)
+  prove sizes.count(size => size < 100) == stacks.count(stack => stack.oranges.size < 100)
+  prove sizes.count(size => size > 600) == stacks.count(stack => stack.oranges.size > 600)
 }
