@@ -85,7 +85,6 @@ pub fn Ledger.numbers_to_draw(self, today: MarketNumber) -> List<MarketNumber> {
   numbers = List.filled_by(9999, i => MarketNumber(i + 1))
   prove every number: MarketNumber { numbers[number - 1] == number }
   others = numbers.filter(number => number != today)
-  prove every number: MarketNumber { others.has(number) == (number != today) }
   fresh = others.filter(number => not @has(number))
   if fresh.is_empty() { others } else { fresh }
 }

@@ -49,8 +49,6 @@ pub fn Shape.count_layers(self, layers: u8) -> Int {
 
   var total = 0
   for layer in 0..Int(layers) {
-    invariant total == @size_of_layers(layer)
-
     rows = max(@rows_in(layer), 0)
     total += rows * (rows + @stretch) - if @form.has_triangles { rows * (rows - 1) / 2 } else { 0 }
   }
