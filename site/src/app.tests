@@ -103,7 +103,7 @@ test "on a touch screen the keyboard stays away until the look is over" {
 
 test "random clicks, keys and reloads never break the page" {
   set_time_limit(120s)
-  open_game(each("/", "/?market=7")).run_random_steps(80)
+  open_game(each("/", "/?market=7", "/?wholesale=7")).run_random_steps(80)
 }
 
 // Clicks a button, and then again at the same point of the screen, whatever has come to be there.

@@ -1,7 +1,16 @@
-import ../rules/market
+import ../rules/market { Market }
 
 test "every orange stays on the stage and clear of the awning, all through a count" {
-  exhibit = Exhibit(market.street_stack_for(each(1, 2), each(0..market.round_count)))
+  // Between them, those wholesale markets have the tallest stack, the broadest and the largest.
+  place = each(
+    Market { kind: :street, number: 1 },
+    Market { kind: :street, number: 2 },
+    Market { kind: :wholesale, number: 2 },
+    Market { kind: :wholesale, number: 58 },
+    Market { kind: :wholesale, number: 7514 },
+  )
+
+  exhibit = Exhibit(place.stack_for(each(0..market.round_count)))
   for step in 0..=20 {
     now = timeline.count_length(exhibit.slices.size) * F64(step) / 20.0
     pose = timeline.pose_at(now, exhibit.slices.size)
