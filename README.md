@@ -10,13 +10,13 @@ A guessing game in a web page. A grocer's stack of oranges shows for five second
 - **In the back room** you can build any of the shapes, sell some of it, and take it apart with no clock running.
 - **The ledger** is saved in the browser too. A wholesale day is entered at its tenth guess, and shows once that count has ended. Only a number's first finish is entered, and a replay's receipt says that it wasn't. For the latest 20 entries, it charts the scores, gives each shape's median points and median share of the hidden fruit, and names the shapes with the lowest median points, unless all five tie. A drawn wholesale number is never today's, and is one that was never entered, if there is one.
 
-**The score takes the player on trust,** in two ways. The back room stays open during a guess, and it can build and count many of the market's stacks. And a market that's replayed, with its answers known, is scored like any other, so it can set the best score.
+**The score takes the player on trust,** in two ways. The back room stays open during a guess, and it can build and count many of the market's stacks. And a market that's replayed, with its answers known, is scored like any other, so it can set the best score. It never changes the ledger, but a market that was left before its tenth guess can be begun again, and that finish is its first.
 
 It's written in Stet, whose pages are experimental, and it has only been tried in Chromium. It needs Node 22.15 or later.
 
     stet run --watch    # serves it at http://127.0.0.1:8080
     stet test           # some of the tests need Chromium
-    stet test --scripts # also deals all 9,999 markets
+    stet test --scripts # also deals all 9,999 markets of each kind
     stet prove
     stet release        # writes the site to site/dist
 
@@ -26,6 +26,8 @@ It's written in Stet, whose pages are experimental, and it has only been tried i
 - Exactly three are partly sold, each by a tenth to a half. Corner stacks can be among them.
 - Each holds 30 to 1,000 oranges, and no two hold the same number. At least two hold under 100, and at least two over 600.
 - Someone who knows each stack's place in the day and its shape, but never looks, can't average over 600 points.
+
+The first three are proved. The sizes are drawn again until they fit, and that this always ends is only tested, by dealing every market. The last is worked out by `test/every_market.stet`, which tries every guess up to 1,000 against all 9,999 markets. The best blind player averages 540, even knowing which stacks are partly sold and how many small and large ones are still owed. At the street markets they average 855. That script also checks that no market of either kind has changed, and that no count's labels crowd each other. To keep them apart on a phone, no stack has more than 15 layers.
 
 ## The rules that it keeps
 
@@ -40,20 +42,29 @@ These are proved, for every stack that the code can make. A proof says nothing a
 
 So are these, which are about the game.
 
-- Every stack of every market shows some fruit, hides some and holds at most 9,999, so any guess at it can be recorded. None is more than half sold, and the first four are whole and stand in no corner.
+- Every stack of every market shows some fruit, hides some and holds at most 9,999, so any guess at it can be recorded. None is more than half sold, and a day's first four are whole and stand in no corner.
 - A day has at most ten rounds, and each takes one look and then one guess. That the page keeps to this across reloads and tabs is only tested.
-- A new day replaces only the day that the tab knew of, and keeps the best score. That the player is asked first is only tested.
-- A guess earns the percentage that's given above, rounded down, and the day's score goes up by just that much. Only the exact answer earns 100 points, and a nearer guess from the same side never earns less. Recording a guess changes the best score only if that ends a day which beats it.
+- A new day replaces only the day that the tab knew of, and keeps both best scores. That the player is asked first is only tested.
+- A guess earns the percentage that's given above, rounded down, and the day's score goes up by just that much. Only the exact answer earns 100 points, and a nearer guess from the same side never earns less. Recording a guess changes a best score only if that ends a day of its kind which beats it.
 - From the third stack on there's a verdict, which keeps to the limits in the table below. The overall figure is a median of the shares of hidden fruit that the guesses allow for. How the shares and the medians are rounded, and which stacks make the two halves, is only tested.
 - Someone whose guesses are all exact, or all but one, is told "You see right through them", however wild the one is. "The inside outgrows you" takes two guesses that keep up and two that fall behind, so it never comes after just three stacks.
 - Someone who never guesses more than was in view is told that they count the skin. Nobody is told that they imagine fruit unless a guess was too high, or that they miss the inside unless one was too low.
+- The list of rounds that the chart is drawn from has each one just once: in the order dealt at a street market, and in order of size at a wholesale one.
+- Offering the ledger a day adds an entry, with that day's score, just when it's a finished wholesale day whose number isn't there yet. No earlier entry is lost or changed. That the page offers each such day, keeps to this across reloads and tabs, and marks a replay's receipt, is only tested.
+- The entries that are listed are the latest 20, oldest first, leaving out one that's being withheld. That it's withheld for just its last count is only tested.
+- Each shape's figures are the number of its stacks in those entries, and medians of their points and shares. The shapes that are named are just those with the lowest median points, unless all tie. How the medians are rounded is only tested.
+- The numbers that a wholesale market is drawn from never include today's. They're all the others that were never entered, or all the others if there are none of those.
 
-The rest is only tested. That includes the shapes themselves, the five seconds, and all that the page shows: the stack, its count, the chart, the verdict's words and the receipt. A guess's range, and a saved day's, are checked as the page runs. The tests add up the five seconds across many questions and visits to the back room, but their browser draws a frame at every step. That the time between frames is counted too was only measured by hand.
+The rest is only tested. That includes the shapes themselves, the five seconds, and all that the page shows: the stack, its count, the chart, the verdict's words, the receipt and the ledger. A guess's range, and a saved day's, are checked as the page runs. The tests add up the five seconds across many questions and visits to the back room, but their browser draws a frame at every step. That the time between frames is counted too was only measured by hand.
 
 ## Where the brief was silent
 
 - **A wall bears no weight.** An orange that was wedged against one wouldn't have a full set of supports. So in a corner only the bottom layer touches the crate, and each layer above sits as far back as its supports allow, which makes the stack lean toward the corner. The crate is shallow, so what's behind the stack is open air, as it is behind a pyramid.
 - **An orange is in view** if about a tenth of its face shows, or more. A glint through a crack counts as hidden.
+- **Today's number isn't drawn for either kind,** so Wholesale never leads from market 7 to wholesale 7, though a link can.
+- **A ledger's share can be negative,** if the median guess was less than the fruit in view. Shapes tie if their rounded medians are equal.
+- **A count belongs to its tab.** It waits while that tab shows the ledger, and so does the day's entry. Another tab, or a reload, has no count to wait for, and shows the receipt and the entry at once.
+- **The ledger keeps every entry,** apart from the day, so it outlasts a day that can't be read. If a tenth guess was saved and its entry wasn't, the next visit enters it. All 9,999 entries take about 3 MB.
 - **The verdict** goes by how much of the hidden fruit your median guess allows for, in all the stacks and in the smaller and the larger half. With an odd number of stacks the middle one is in neither half, and of two that hold as many the earlier counts as the smaller. Percentages are rounded toward zero, and the first row that fits wins.
 
 | The median guess allows for | Verdict |
@@ -69,10 +80,10 @@ The rest is only tested. That includes the shapes themselves, the five seconds, 
 
 | In site/src | |
 |-|-|
-| rules/ | Stacks, sight, counting, the day and the verdict. Start with stack.stet |
+| rules/ | Stacks, sight, counting, the markets, the day, the verdict and the ledger. Start with stack.stet |
 | rules/proofs/ | The longer lemmas. Nothing there runs in the page |
 | scene/ | Where things go in the picture, and when. It has no state |
 | views/ | The SVG and the HTML |
 | game.stet, invitation.stet | The game's state, and links to a market |
 
-The page uses Stet's look, tabs, dialog, toasts, tooltips, icons and data table. The chart is drawn by hand, since Stet has no part for one. Each slider has one thumb, so it's the browser's own.
+The page uses Stet's look, tabs, dialog, toasts, tooltips, icons and data table. The charts are drawn by hand, since Stet has no part for one. The ledger is in a storage slot and not in `storage.records`, which loads later, since a tenth guess has to know at once whether its market was entered. Each slider has one thumb, so it's the browser's own.
