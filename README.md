@@ -52,7 +52,7 @@ So are these, which are about the game.
 - The list of rounds that the chart is drawn from has each one just once: in the order dealt at a street market, and in order of size at a wholesale one.
 - Offering the ledger a day adds an entry, with that day's score, just when it's a finished wholesale day whose number isn't there yet. No earlier entry is lost or changed. That the page offers each such day, keeps to this across reloads and tabs, and marks a replay's receipt, is only tested.
 - The entries that are listed are the latest 20, oldest first, leaving out one that's being withheld. That it's withheld for just its last count is only tested.
-- Each shape's figures are the number of its stacks in those entries, and medians of their points and shares. The shapes that are named are just those with the lowest median points, unless all tie. How the medians are rounded is only tested.
+- Each shape's figures are the number of its stacks in those entries, and medians of their points and shares. The shapes that are named are just those with the lowest median points, unless all tie. How the medians are rounded is only tested, and so is filing each guess under its shape, with its points and its share.
 - The numbers that a wholesale market is drawn from never include today's. They're all the others that were never entered, or all the others if there are none of those.
 
 The rest is only tested. That includes the shapes themselves, the five seconds, and all that the page shows: the stack, its count, the chart, the verdict's words, the receipt and the ledger. A guess's range, and a saved day's, are checked as the page runs. The tests add up the five seconds across many questions and visits to the back room, but their browser draws a frame at every step. That the time between frames is counted too was only measured by hand.

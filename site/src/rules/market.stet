@@ -29,6 +29,10 @@ pub fn Market.stack_for(self, round: Round) -> Stack {
   // So it shows some fruit and hides some, and an Outcome has room for its count.
   claim result.is_tall() and result.oranges.size <= 9999
 
+  // Each kind's own limits hold too.
+  claim if @kind == :street { identical(result, street_stack_for(@number, round)) }
+  claim if @kind == :wholesale { identical(result, wholesale.stack_for(@number, round)) }
+
   match @kind {
     :street => street_stack_for(@number, round)
     :wholesale => wholesale.stack_for(@number, round)
