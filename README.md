@@ -4,11 +4,12 @@ A guessing game in a web page. A grocer's stack of oranges shows for five second
 
 - **A day at the market** is ten stacks: pyramids, ridges, stacks that lean into the corner of a crate, and heaps that are up to half sold. Type a guess and press Enter. After a count, a slider puts the stack back together.
 - **A guess earns** up to 100 points. That's the smaller of your guess and the answer, as a percentage of the larger.
-- **There are two kinds of market.** A street market's stacks grow through the day, in much the same way each time. A wholesale market's come in any order of size, so they can't be learned by heart, and its chart sorts them from the smallest up. "Wholesale" and "Street market" begin a day of the other kind, and New market and Play again keep to the same one.
+- **There are two kinds of market.** A street market's stacks grow through the day, in much the same way each time. A wholesale market's come in any order of size, so they can't be learned by heart, and its chart sorts them from the smallest up. Its opening card says that they come in any order, and that the ledger tracks these days. "Wholesale" and "Street market" begin a day of the other kind, and New market and Play again keep to the same one.
 - **Each market has a number,** from 1 to 9999, and a link such as `/?market=7` or `/?wholesale=7` gives a friend the same ten stacks. Those two are different markets. A bad number is ignored, and if a link has two good ones, `market` wins. Your day, and your best score at each kind, are saved in the browser. A reload doesn't give you a second look, or keep a guess that you've only typed. From your first guess until the receipt, you're asked before another market takes the day's place.
 - **A look waits** while "Go to a new market?" is open, with the shutter down. Stay, or Escape, brings the stack back with the time that it had left, keeps a guess that's been typed, and puts a keyboard's cursor back in it. It waits for the back room, the ledger and a hidden tab too.
 - **In the back room** you can build any of the shapes, sell some of it, and take it apart with no clock running.
 - **The ledger** is saved in the browser too. A wholesale day is entered at its tenth guess, and shows once that count has ended. Only a number's first finish is entered, and a replay's receipt says that it wasn't. For the latest 20 entries, it charts the scores, gives each shape's median points and median share of the hidden fruit, and names the shapes with the lowest median points, unless all five tie. A drawn wholesale number is never today's, and is one that was never entered, if there is one.
+- **Start afresh** sets aside every day that's been entered so far, once you've agreed. The ledger then shows as empty in every tab, and its chart and figures are of later days alone. The day that you're playing and both best scores stay as they are. There's no undo, and an empty ledger has no such button.
 
 **The score takes the player on trust,** in two ways. The back room stays open during a guess, and it can build and count many of the market's stacks. And a market that's replayed, with its answers known, is scored like any other, so it can set the best score. It never changes the ledger, but a market that was left before its tenth guess can be begun again, and that finish is its first.
 
@@ -65,6 +66,9 @@ The rest is only tested. That includes the shapes themselves, the five seconds, 
 - **A ledger's share can be negative,** if the median guess was less than the fruit in view. Shapes tie if their rounded medians are equal.
 - **A count belongs to its tab.** It waits while that tab shows the ledger, and so does the day's entry. Another tab, or a reload, has no count to wait for, and shows the receipt and the entry at once.
 - **The ledger keeps every entry,** apart from the day, so it outlasts a day that can't be read. If a tenth guess was saved and its entry wasn't, the next visit enters it. All 9,999 entries take about 3 MB.
+- **A market that's been set aside is still one that you've finished.** Its answers are known, so a replay isn't entered after a fresh start either, and its number is still avoided in a draw. The question says so.
+- **A fresh start takes in every day that has had its tenth guess** when you agree, even one whose last count is still going, or that another tab finished while the question was open. A day with a guess still to come is entered as usual.
+- **The numbers that are set aside are saved apart from the ledger,** so a tab that still has the older page can add an entry without bringing the earlier days back.
 - **The verdict** goes by how much of the hidden fruit your median guess allows for, in all the stacks and in the smaller and the larger half. With an odd number of stacks the middle one is in neither half, and of two that hold as many the earlier counts as the smaller. Percentages are rounded toward zero, and the first row that fits wins.
 
 | The median guess allows for | Verdict |
