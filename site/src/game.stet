@@ -2,7 +2,7 @@
 import json { Json }
 import storage
 import ./rules/day { Day, Guess, Outcome }
-import ./rules/ledger { Ledger }
+import ./rules/ledger { Ledger, SetAside }
 import ./rules/market { Market, MarketKind, MarketNumber }
 import ./rules/shape { Shape }
 import ./rules/stack { Stack }
@@ -31,6 +31,9 @@ live saved =
 // The ledger is saved apart from the day, so that it outlasts a day that's spoiled, or that's saved
 // by a tab with an older version of the page.
 live book = storage.slot("ledger", Ledger())
+
+// This is saved apart from the ledger in turn, since an older page would drop it from there.
+live aside = storage.slot("set-aside", SetAside())
 
 pub live is_replay = @saved.value.is_replay
 pub live day = @saved.value.day
@@ -73,7 +76,7 @@ pub live revealed = @day.outcomes[..@day.outcomes.size - if @phase == :counting 
 
 // Nor does a day show in the ledger until its last count has ended.
 live is_being_entered = @phase == :counting and @today.kind == :wholesale and not @is_replay
-pub live entries = @book.value.latest(if @is_being_entered { @today.number } else { none })
+pub live entries = @book.value.latest(@aside.value, if @is_being_entered { @today.number } else { none })
 
 fn random_number() -> MarketNumber { 1 + Random.below(9999) }
 

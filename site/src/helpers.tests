@@ -2,7 +2,7 @@
 import json
 import test_tabs { BrowserTab, css, open_blank_tab, wait }
 import ./rules/day { Day, Outcome }
-import ./rules/ledger { Ledger }
+import ./rules/ledger { Ledger, SetAside }
 import ./rules/market { Market, MarketNumber, round_count }
 import ./rules/shape { Form }
 import ./scene/exhibit { Exhibit }
@@ -69,10 +69,10 @@ pub fn store_nine(tab: BrowserTab, number: MarketNumber, outcomes: [Outcome]) {
   store_day(tab, number, outcomes[..9])
 }
 
-// The number and the score of each of the latest entries that have been saved.
+// The number and the score of each of the latest entries that have been saved, set aside or not.
 pub fn saved_entries(tab: BrowserTab) -> List<Text> {
   saved = json.decode<Ledger>(tab.stored(:local, "ledger") else return [])
-  saved.latest(none).map(entry => "{entry.number}: {entry.score()}")
+  saved.latest(SetAside(), none).map(entry => "{entry.number}: {entry.score()}")
 }
 
 pub fn is_marked_as_replay(tab: BrowserTab) -> Bool { tab.has_text(css("body"), "wasn't entered") }

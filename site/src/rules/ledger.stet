@@ -60,13 +60,30 @@ pub fn Ledger.enter(edit self, day: Day) {
   if @awaits(day) { @entries[day.market().number] = day.outcomes.map(mark_for) }
 }
 
+// The markets that were entered before the player last started afresh. Their entries stay in the
+// ledger, unseen, so that a replay still isn't taken for a first finish.
+pub type SetAside { numbers: Set<MarketNumber> }
+pub SetAside is Json
+
+pub fn SetAside.new() -> SetAside { SetAside { numbers: Set() } }
+
+pub fn SetAside.has(self, number: MarketNumber) -> Bool { @numbers.has(number) }
+
+pub fn SetAside.add_all(edit self, ledger: Ledger) {
+  claim every number: MarketNumber {
+    @has(number) == ((old self).has(number) or ledger.has(number))
+  }
+
+  for number, _ in ledger.entries { @numbers.add(number) }
+}
+
 // The entries that are shown, oldest first. `withheld` is a market whose last count is still going.
-pub fn Ledger.latest(self, withheld: MarketNumber?) -> List<Entry> {
-  spec known = @entries.keys().filter(number => withheld != number)
+pub fn Ledger.latest(self, aside: SetAside, withheld: MarketNumber?) -> List<Entry> {
+  spec known = @entries.keys().filter(number => withheld != number and not aside.has(number))
   claim result.map(entry => entry.number) == known[max(known.size - 20, 0)..]
   claim every entry in result { @entries.get(entry.number) == entry.marks }
 
-  numbers = @entries.keys().filter(number => withheld != number)
+  numbers = @entries.keys().filter(number => withheld != number and not aside.has(number))
   numbers[max(numbers.size - shown_count, 0)..].map(number => Entry {
     number,
     marks: @entries[number],

@@ -23,7 +23,7 @@ fn scores_in(entries: [Entry]) -> List<(Int, Int)> {
 }
 
 fn standings_after(guesses: [Int]) -> List<Standing> {
-  entries = ledger_of([day_with(1, guesses)]).latest(none)
+  entries = ledger_of([day_with(1, guesses)]).latest(SetAside(), none)
   Form.all.filter_map(form => standing_at(form, entries))
 }
 
@@ -47,13 +47,43 @@ test "the ledger shows the latest twenty first finishes" (visits: List<Visit>, e
     }
   }
 
-  expect scores_in(ledger.latest(none)) == model[max(model.size - 20, 0)..]
-  expect json.decode<Ledger>(json.encode(ledger)).latest(none) == ledger.latest(none)
+  expect scores_in(ledger.latest(SetAside(), none)) == model[max(model.size - 20, 0)..]
+  expect json.decode<Ledger>(json.encode(ledger)).latest(SetAside(), none)
+    == ledger.latest(SetAside(), none)
 }
 
 test "while the newest entry is withheld, the twenty before it show" {
   ledger = ledger_of(List.filled_by(21, i => day_with(i + 1, List.filled(10, 100))))
-  expect ledger.latest(21).map(it => Int(it.number)) == List.filled_by(20, i => i + 1)
+  expect ledger.latest(SetAside(), 21).map(it => Int(it.number)) == List.filled_by(20, i => i + 1)
+}
+
+// A step that's none is a fresh start.
+test "the ledger shows the latest twenty first finishes since the last fresh start" (
+  steps: List<u8?>,
+  later: u8,
+) {
+  var ledger = Ledger(), aside = SetAside(), finished = Set<Int>(), page = List<(Int, Int)>()
+  for i, step in steps + List.filled_by(Int(later % 30), i => some(u8(i))) {
+    if step is some(drawn) {
+      (number, guess) = (Int(drawn % 40) + 1, i % 100 + 1)
+      ledger.enter(day_with(number, List.filled(10, guess)))
+      if not finished.has(number) { page.push((number, 10 * guess)) }
+      finished.add(number)
+    } else {
+      aside.add_all(ledger)
+      aside = json.decode<SetAside>(json.encode(aside))
+      page.clear()
+    }
+
+    expect scores_in(ledger.latest(aside, none)) == page[max(page.size - 20, 0)..]
+  }
+}
+
+test "withholding the first entry after a fresh start brings back no earlier one" {
+  var ledger = ledger_of([day_with(1, List.filled(10, 50))]), aside = SetAside()
+  aside.add_all(ledger)
+  ledger.enter(day_with(2, List.filled(10, 100)))
+  expect ledger.latest(aside, 2) == [] and scores_in(ledger.latest(aside, none)) == [(2, 1000)]
 }
 
 test "a shape's medians take in sold and whole stacks, and are rounded toward zero" {
@@ -68,7 +98,7 @@ test "a shape's medians take in sold and whole stacks, and are rounded toward ze
 
 test "one bad day among three doesn't move a median" {
   days = [100, 10, 90].map(guess => day_with(guess, List.filled(10, guess)))
-  expect standing_at(:ridge, ledger_of(days).latest(none))
+  expect standing_at(:ridge, ledger_of(days).latest(SetAside(), none))
     == Standing { form: :ridge, stacks: 6, points: 90, share: 83 }
 }
 
