@@ -164,7 +164,9 @@ pub fn make_guess(guess: Guess) {
 fn is_in_ledger(place: Market) -> Bool {
   if place.kind != :wholesale { return false }
   @book.read_again()
-  @book.value.has(place.number)
+
+  // What's set aside can outlast a ledger that's spoiled, and an entry for it would never show.
+  @book.value.has(place.number) or @aside.value.has(place.number)
 }
 
 // Enters today in the ledger, if it's due there.
@@ -175,6 +177,15 @@ fn enter_day() {
 
 // The last visit may have saved its tenth guess, and then failed to save the ledger.
 task enter_saved_day { enter_day() }
+
+// Sets aside every day that's been finished, even one whose entry this tab has yet to hear of, or
+// that another tab failed to save.
+pub fn start_afresh() {
+  @book.read_again()
+  enter_day()
+  entered = @book.value
+  @aside.change(it => it.add_all(entered))
+}
 
 // A guess is refused if another tab has moved on from the day that it was made in.
 fn Saved.record(edit self, known: Day, outcome: Outcome, was_entered: Bool) -> Bool {

@@ -1,6 +1,8 @@
 // The ledger's latest entries: a chart of their scores, and how the player does at each shape.
 import fields
 import extra/data_table
+import widgets/dialog
+import ../game
 import ../rules/ledger { Entry, Standing }
 import ../rules/market { round_count }
 import ../rules/shape { Form }
@@ -26,7 +28,10 @@ pub view LedgerRoom(entries: [Entry]) {
 
 view Scores(entries: [Entry]) {
   <section class="card chart-card scores-card">
-    <h2>"Your wholesale scores"</h2>
+    <header>
+      <h2>"Your wholesale scores"</h2>
+      <button class="small" on.click={await ask_to_start_afresh()}>"Start afresh"</button>
+    </header>
     <p class="muted">
       "Your latest scores out of {top_score}, oldest first, each above its market's number."
     </p>
@@ -43,6 +48,18 @@ view Scores(entries: [Entry]) {
       }
     </div>
   </section>
+}
+
+fn ask_to_start_afresh() {
+  has_agreed = await dialog.confirm(
+    "Start the ledger afresh?",
+    detail: "The days that you've finished will no longer show or count in it, and replaying their markets won't enter them again. There's no undo.",
+    accept: "Start afresh",
+    decline: "Keep it",
+    is_destructive: true,
+  )
+
+  if has_agreed { game.start_afresh() }
 }
 
 data Line { shape: Text, stacks: Int, points: Int, share: Int }

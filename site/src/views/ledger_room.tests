@@ -7,6 +7,7 @@ import ../helpers {
 import ../rules/day { Outcome }
 import ../rules/ledger { Ledger }
 import ../rules/market { MarketNumber }
+import ../rules/shape { Form }
 
 with test_tabs
 
@@ -23,6 +24,7 @@ fn read_ledger(tab: BrowserTab) -> Shown {
   }
 
   expect tab.has_text(css("main"), "To fill it, finish a day") == shown.scores.is_empty()
+  expect tab.is_visible("Start afresh") == not shown.scores.is_empty()
   tab.click("Market stall")
   shown
 }
@@ -198,5 +200,143 @@ test "a full ledger's columns are to scale, and its figures are clear of each ot
 
     (card, cell) = (tab.bounding_box(css(".shapes")), tab.bounding_box(css("thead th:last-child")))
     expect cell.x + cell.width < card.x + card.width and not tab.overflows_horizontally(css("html"))
+  }
+}
+
+fn open_question(tab: BrowserTab) {
+  tab.click("Ledger")
+  tab.click("Start afresh")
+  expect tab.is_visible("Start the ledger afresh?")
+}
+
+fn agree(tab: BrowserTab) { tab.click(css("dialog button", text: "Start afresh")) }
+
+fn start_afresh(tab: BrowserTab) {
+  open_question(tab)
+  agree(tab)
+}
+
+fn tab_to(tab: BrowserTab, selector: Str, label: Str) {
+  for _ in 0..12 {
+    if tab.is_focused(css(selector, text: label)) { return }
+    tab.press("tab")
+  }
+
+  panic("Tab doesn't reach {label}")
+}
+
+test "starting afresh asks first, and then the ledger is empty and fills as a new player's does" {
+  set_time_limit(120s)
+  tab = open_game("/?wholesale=7")
+  finish(tab, guesses_at(7, doubled: Form.all))
+  tab.visit("/?market=7")
+  tab.click("Show the first stack")
+  guess(tab, 30)
+  before = read_ledger(tab)
+  expect before.numbers == ["7"] and before.scores == ["500"] and tab.is_visible("Skip the count")
+
+  open_question(tab)
+  tab.click("Keep it")
+  expect read_ledger(tab) == before
+  open_question(tab)
+  tab.press("escape")
+  expect read_ledger(tab) == before
+
+  start_afresh(tab)
+  for _ in 0..2 {
+    expect read_ledger(tab) == nothing
+    wait(10s)
+    expect tab.is_visible("Market 7") and tab.texts(css(".score")) == ["100 points"]
+    tab.reload()
+  }
+
+  tab.visit("/?wholesale=8")
+  tab.click("Leave this market")
+  finish(tab, [165, 35, 80, 91, 56, 406, 834, 836, 247, 186])
+  expect read_ledger(tab) == Shown {
+    numbers: ["8"],
+    scores: ["900"],
+    shapes: List.filled(4, "2 100 100%") + ["2 50 294%"],
+    fooling: ["Fools you most: Corner wedge"],
+  }
+
+  tab.visit("/?wholesale=9")
+  finish(tab, guesses_at(9))
+  both = read_ledger(tab)
+  expect both.scores == ["900", "1000"] and both.shapes[4] == "4 75 181%"
+
+  tab.visit("/?market=7")
+  tab_to(tab, "[role=tab]", "Market stall")
+  tab.press("end")
+  tab_to(tab, "main button", "Start afresh")
+  tab.press("enter")
+  expect tab.is_focused("Keep it")
+  tab_to(tab, "dialog button", "Start afresh")
+  tab.press("enter")
+  expect tab.is_focused(role(:tabpanel)) and read_ledger(tab) == nothing
+}
+
+test "starting afresh in a look changes neither the day nor a best score" {
+  set_time_limit(120s)
+  tab = helpers.open_old_save()
+  tab.visit("/?wholesale=7")
+  finish(tab, guesses_at(7))
+  tab.visit("/?wholesale=8")
+  play(tab, guesses_at(8)[..5])
+  tab.click("Next stack")
+  wait(2400ms)
+  expect tab.texts(css(".countdown text")) == ["4"]
+
+  saved = tab.stored(:local, "day")
+  start_afresh(tab)
+  wait(10s)
+  expect read_ledger(tab) == nothing and tab.stored(:local, "day") == saved
+  expect tab.texts(css(".countdown text")) == ["4"] and tab.texts(css(".score")) == ["500 points"]
+
+  for round in 5..10 {
+    answer(tab, 2 * guesses_at(8)[round])
+    tab.click(css(".panel .primary"))
+  }
+
+  expect figures(tab) == ["750 / 1000", "1000"]
+  shown = read_ledger(tab)
+  expect shown.numbers == ["8"] and shown.scores == ["750"]
+  expect shown.shapes.count(row => row.starts_with("2 ")) == 5
+}
+
+// The ledger as it was saved before there was a way to start afresh, with wholesale 1 to `last`
+// finished exactly.
+fn old_ledger(last: Int) -> Text {
+  entries = List.filled_by(last, i => {
+    marks = outcomes_at(i + 1).map(it => `{"f":"` + it.form.name + `","p":100,"s":100}`)
+    "[{i + 1},[{marks.join(",")}]]"
+  })
+
+  `{"entries":[` + entries.join(",") + "]}"
+}
+
+fn open_old_ledger(last: Int) -> BrowserTab {
+  tab = open_game()
+  tab.store(:local, "ledger", old_ledger(last))
+  tab.reload()
+  tab
+}
+
+test "an old ledger loads, and when one tab starts it afresh the other follows" {
+  set_time_limit(120s)
+  (first, second) = (open_old_ledger(21), open_game("/"))
+  expect read_ledger(first).numbers == List.filled_by(20, i => "{i + 2}")
+
+  first.click("Ledger")
+  start_afresh(second)
+  for tab in [first, second] {
+    expect tab.is_visible("Your ledger is empty") and read_ledger(tab) == nothing
+  }
+
+  second.visit("/?wholesale=22")
+  finish(second, guesses_at(22, doubled: Form.all))
+  for tab in [first, second] {
+    shown = read_ledger(tab)
+    expect shown.scores == ["500"] and shown.shapes.count(row => row.starts_with("2 50 ")) == 5
   }
 }
