@@ -1,4 +1,5 @@
 import json
+import random
 import test_tabs { BrowserTab, css, role, wait }
 import ../helpers {
   answer, day_at, figures, finish, guess, guesses_at, is_marked_as_replay, open_game, outcomes_at,
@@ -339,4 +340,112 @@ test "an old ledger loads, and when one tab starts it afresh the other follows" 
     shown = read_ledger(tab)
     expect shown.scores == ["500"] and shown.shapes.count(row => row.starts_with("2 50 ")) == 5
   }
+}
+
+test "a day that's been set aside stays out through a reload and a replay, and keeps its entry" {
+  tab = open_game("/")
+  finish_quickly(tab, 7, outcomes_at(7, doubled: Form.all))
+  start_afresh(tab)
+  tab.reload()
+  expect read_ledger(tab) == nothing and not is_marked_as_replay(tab)
+  expect figures(tab) == ["500 / 1000", "500"]
+
+  finish_quickly(tab, 7, outcomes_at(7))
+  expect read_ledger(tab) == nothing and is_marked_as_replay(tab)
+  expect figures(tab) == ["1000 / 1000", "1000"] and helpers.saved_entries(tab) == ["7: 500"]
+}
+
+test "a fresh start takes in a day whose last count is going, but not one with a guess to come" {
+  (first, second) = (open_old_ledger(1), open_game("/"))
+  store_nine(first, 7, outcomes_at(7))
+  first.click("Show stack 10")
+  has_guessed = each(false, true)
+  if has_guessed { guess(first, 506) }
+  start_afresh(first)
+  expect read_ledger(first) == nothing and read_ledger(second) == nothing
+
+  if not has_guessed { guess(first, 506) }
+  wait(20s)
+  first.click("See your day")
+  expect figures(first) == ["1000 / 1000", "1000"]
+  expect read_ledger(first).numbers.join(",") == if has_guessed { "" } else { "7" }
+}
+
+test "a fresh start takes in a finish that the tab slept through, or whose entry wasn't saved" {
+  tab = open_old_ledger(1)
+  open_question(tab)
+  if each(false, true) {
+    tab.store(:local, "ledger", old_ledger(2), is_heard: false)
+  } else {
+    helpers.store_day(tab, 2, outcomes_at(2))
+  }
+
+  agree(tab)
+  tab.reload()
+  expect read_ledger(tab) == nothing and helpers.saved_entries(tab) == ["1: 1000", "2: 1000"]
+}
+
+test "if another tab starts afresh while the question is open, neither answer undoes that" {
+  (first, second) = (open_old_ledger(1), open_game("/"))
+  open_question(first)
+  start_afresh(second)
+  if each(false, true) { agree(first) } else { first.click("Keep it") }
+  expect first.count(role(:dialog)) == 0
+  expect read_ledger(first) == nothing and read_ledger(second) == nothing
+}
+
+test "a tab with the older page adds its entry without bringing earlier days back" {
+  tab = open_old_ledger(2)
+  start_afresh(tab)
+  tab.store(:local, "ledger", old_ledger(3))
+  expect read_ledger(tab).numbers == ["3"]
+}
+
+test "a ledger that's spoiled after a fresh start fills again, and still knows a replay" {
+  tab = open_old_ledger(2)
+  start_afresh(tab)
+  tab.store(:local, "ledger", "oranges")
+  tab.reload()
+  finish_quickly(tab, 1, outcomes_at(1))
+  expect is_marked_as_replay(tab)
+  finish_quickly(tab, 3, outcomes_at(3))
+  expect read_ledger(tab).numbers == ["3"] and not is_marked_as_replay(tab)
+}
+
+test "when nothing can be saved, a fresh start lasts for the visit" {
+  tab = open_old_ledger(2)
+  tab.set_storage_full(true)
+  start_afresh(tab)
+  expect read_ledger(tab) == nothing
+  tab.click("Wholesale")
+  finish(tab, List.filled(10, 30))
+  expect read_ledger(tab).scores.size == 1
+}
+
+test "whatever two tabs do, both show just the first finishes since the last fresh start" {
+  set_time_limit(120s)
+  var rng = random.new(each(1..=2)), finished = Set<Int>(), page = List<Text>(), fresh_starts = 0
+  tabs = [open_game(), open_game("/")]
+  for _ in 0..30 {
+    (tab, number) = (tabs[rng.below(2)], rng.between(1, 12))
+    match rng.below(4) {
+      0 => tab.reload()
+      1 if not page.is_empty() => {
+        day = tab.stored(:local, "day")
+        start_afresh(tab)
+        expect tab.stored(:local, "day") == day
+        page.clear()
+        fresh_starts += 1
+      }
+      else => {
+        finish_quickly(tab, number, outcomes_at(number))
+        if not finished.has(number) { page.push("{number}") }
+        finished.add(number)
+      }
+    }
+
+    for other in tabs { expect read_ledger(other).numbers == page }
+  }
+
+  expect fresh_starts >= 2
 }
