@@ -42,3 +42,20 @@ test "no button that begins a day comes to be where See your day was" {
     expect not tab.bounding_box(css(".panel button", text: button)).overlaps(clicked)
   }
 }
+
+const street_opening: List<Text> = [
+  "You get five seconds with each of the grocer's ten stacks. Guess how many oranges it holds, including all those you can't see. Then watch it come apart.",
+  "No tricks: every stack is solid, and any fruit that's been sold leaves a gap you can see.",
+]
+
+test "only a wholesale day's opening card speaks of the order of size and of the ledger" {
+  tab = open_game("/?wholesale=7")
+  expect tab.texts(css(".panel p")) == [
+    street_opening[0],
+    "At a wholesale market the stacks come in any order of size, and the ledger tracks these days.",
+    street_opening[1],
+  ]
+
+  tab.visit("/?market=7")
+  expect tab.texts(css(".panel p")) == street_opening
+}
