@@ -76,7 +76,9 @@ pub live revealed = @day.outcomes[..@day.outcomes.size - if @phase == :counting 
 
 // Nor does a day show in the ledger until its last count has ended.
 live is_being_entered = @phase == :counting and @today.kind == :wholesale and not @is_replay
-pub live entries = @book.value.latest(@aside.value, if @is_being_entered { @today.number } else { none })
+
+pub live entries =
+  @book.value.latest(@aside.value, if @is_being_entered { @today.number } else { none })
 
 fn random_number() -> MarketNumber { 1 + Random.below(9999) }
 

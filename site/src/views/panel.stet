@@ -35,7 +35,9 @@ view Welcome() {
     <em>"including all those you can't see"</em> ". Then watch it come apart."
   </p>
   if game.today.kind == :wholesale {
-    <p>"At a wholesale market the stacks come in any order of size, and the ledger tracks these days."</p>
+    <p>
+      "At a wholesale market the stacks come in any order of size, and the ledger tracks these days."
+    </p>
   }
   <p class="muted">
     "No tricks: every stack is solid, and any fruit that's been sold leaves a gap you can see."
