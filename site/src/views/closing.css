@@ -4,6 +4,11 @@
 
 dd small { color: var(--muted-foreground); font-size: 1.1rem; }
 
+/* The two that begin a day are on the left, and Challenge a friend is as tall as both. */
+.choices { display: grid; grid-template-columns: 1fr minmax(8.5rem, 1fr); gap: 0.5rem; margin-top: auto; }
+div.choices > :global(button) { padding-inline: 0.5rem; }
+.challenge { grid-area: 1 / 2 / 3; flex-direction: column; height: auto; white-space: normal; }
+
 /* A narrow receipt leaves out the number, the skin and the inside, which the chart shows. */
 @container (max-width: 43rem) {
   .receipt :global(tr > :is(:nth-child(1), :nth-child(3), :nth-child(4))) { display: none; }

@@ -1,5 +1,6 @@
 // The end of the day: the grocer's receipt, and the player's score.
 import fields
+import icons { Icon }
 import extra/data_table
 import widgets/toasts
 import ../game
@@ -68,13 +69,16 @@ pub view Closing() {
 
   // The buttons that begin a day are kept away from where See your day was, or a double click would
   // lose the receipt.
-  <footer>
+  <div class="choices">
     <button class="primary" on.click={await invitation.go_to_new_market(game.today.kind)}>
       "Play again"
     </button>
-    <button on.click={await copy_challenge()}>"Challenge a friend"</button>
-  </footer>
-  <div><OtherKind/></div>
+    <OtherKind/>
+    <button class="challenge" on.click={await copy_challenge()}>
+      <Icon name={icons.share_2}/>
+      "Challenge a friend"
+    </button>
+  </div>
 }
 
 fn copy_challenge() {

@@ -1,4 +1,4 @@
-import test_tabs { BrowserTab, css, role, wait }
+import test_tabs { BoundingBox, BrowserTab, css, role, wait }
 import ../helpers { answer, figures, open_game, play }
 
 with test_tabs
@@ -97,4 +97,26 @@ test "a wholesale receipt is in sight at every width too, and a wide one has a m
   (frame, heading) =
     (tab.bounding_box(css(".receipt table")), tab.bounding_box(role(:button, "Points")))
   expect frame.x + frame.width - heading.x - heading.width >= 4.0
+}
+
+fn right_of(box: BoundingBox) -> F64 { box.x + box.width }
+fn bottom_of(box: BoundingBox) -> F64 { box.y + box.height }
+fn are_level(a: F64, b: F64) -> Bool { (a - b).abs() < 1.0 }
+
+test "the three buttons at closing time make one block, as wide as the card's text, at any width" {
+  set_time_limit(120s)
+  tab = helpers.open_old_save()
+  other_kind = each("Wholesale", "Street market")
+  if other_kind == "Street market" { helpers.store_day(tab, 7, helpers.outcomes_at(7)) }
+  for width in 320..=1400 by 40 {
+    tab.resize(width, 900)
+    text = tab.bounding_box(css(".day-total"))
+    again = tab.bounding_box("Play again")
+    other = tab.bounding_box(css(".panel button", text: other_kind))
+    challenge = tab.bounding_box("Challenge a friend")
+    expect are_level(again.x, text.x) and are_level(right_of(challenge), right_of(text))
+    expect are_level(other.x, again.x) and are_level(other.width, again.width)
+    expect are_level(challenge.y, again.y) and are_level(bottom_of(challenge), bottom_of(other))
+    expect are_level(challenge.x - right_of(again), other.y - bottom_of(again))
+  }
 }

@@ -33,7 +33,7 @@ test "closing time has the same button, and doesn't ask" {
 test "no button that begins a day comes to be where See your day was" {
   set_time_limit(120s)
   tab = open_game("/?wholesale=7")
-  (width, height) = each((1366, 700), (844, 390))
+  (width, height) = each((1366, 700), (844, 390), (667, 375))
   tab.resize(width, height)
   play(tab, guesses_at(7))
   clicked = tab.bounding_box("See your day")

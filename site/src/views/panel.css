@@ -5,6 +5,7 @@
 .panel > button, form, .panel :global(footer) { margin-top: auto; }
 form, .panel :global(footer) { display: flex; flex-direction: row; align-items: end; gap: 0.75rem; }
 .panel :global(footer) { align-items: center; justify-content: space-between; }
+footer .primary { margin-inline-start: auto; }
 label { flex: 1; min-width: 0; }
 input { height: 3.5rem; padding-inline: 0.75rem; font: 700 2rem var(--font-heading); }
 form button { height: 3.5rem; align-self: end; }
