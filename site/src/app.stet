@@ -10,6 +10,9 @@ import ./views/ledger_room { LedgerRoom }
 import ./views/other_kind { OtherKind }
 import ./views/play { Play }
 
+// There's no undo, so no handler may start the ledger afresh without a yes.
+claim before game.start_afresh() { dialog.confirm returned true }
+
 table Room | title: Str {
   stall    | "Market stall"
   back     | "Back room"

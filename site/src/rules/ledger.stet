@@ -90,6 +90,17 @@ pub fn Ledger.latest(self, aside: SetAside, withheld: MarketNumber?) -> List<Ent
   })
 }
 
+// Once a ledger's markets have all been set aside, it shows nothing. Nor does any of them show in
+// whatever it later becomes.
+pub proof fn stays_out(ledger: Ledger, aside: SetAside, later: Ledger, withheld: MarketNumber?) {
+  require every number: MarketNumber {
+    if ledger.has(number) { aside.has(number) }
+  }
+
+  claim ledger.latest(aside, withheld).is_empty()
+  claim every entry in later.latest(aside, withheld) { not ledger.has(entry.number) }
+}
+
 // The numbers that a new wholesale market is drawn from.
 pub fn Ledger.numbers_to_draw(self, today: MarketNumber) -> List<MarketNumber> {
   claim not result.is_empty() and not result.has(today)
