@@ -52,7 +52,9 @@ So are these, which are about the game.
 - Someone who never guesses more than was in view is told that they count the skin. Nobody is told that they imagine fruit unless a guess was too high, or that they miss the inside unless one was too low.
 - The list of rounds that the chart is drawn from has each one just once: in the order dealt at a street market, and in order of size at a wholesale one.
 - Offering the ledger a day adds an entry, with that day's score, just when it's a finished wholesale day whose number isn't there yet. No earlier entry is lost or changed. That the page offers each such day, keeps to this across reloads and tabs, and marks a replay's receipt, is only tested.
-- The entries that are listed are the latest 20, oldest first, leaving out one that's being withheld. That it's withheld for just its last count is only tested.
+- The entries that are listed are the latest 20, oldest first, leaving out those that are set aside and one that's being withheld. That it's withheld for just its last count is only tested.
+- Starting afresh sets aside just the markets that are in the ledger, along with any that were set aside before. The list is then empty, and none of them is listed while it's set aside, whatever is entered later. That the page hands over the newest ledger, saves what's set aside, draws its chart and figures from that list alone, and leaves the day and both best scores as they were, is only tested.
+- The page never starts the ledger afresh without a yes to a question. That it's the right question is only tested.
 - Each shape's figures are the number of its stacks in those entries, and medians of their points and shares. The shapes that are named are just those with the lowest median points, unless all tie. How the medians are rounded is only tested, and so is filing each guess under its shape, with its points and its share.
 - The numbers that a wholesale market is drawn from never include today's. They're all the others that were never entered, or all the others if there are none of those.
 
@@ -65,7 +67,7 @@ The rest is only tested. That includes the shapes themselves, the five seconds, 
 - **Today's number isn't drawn for either kind,** so Wholesale never leads from market 7 to wholesale 7, though a link can.
 - **A ledger's share can be negative,** if the median guess was less than the fruit in view. Shapes tie if their rounded medians are equal.
 - **A count belongs to its tab.** It waits while that tab shows the ledger, and so does the day's entry. Another tab, or a reload, has no count to wait for, and shows the receipt and the entry at once.
-- **The ledger keeps every entry,** apart from the day, so it outlasts a day that can't be read. If a tenth guess was saved and its entry wasn't, the next visit enters it. All 9,999 entries take about 3 MB.
+- **The ledger keeps every entry,** even those that are set aside. It's saved apart from the day, so it outlasts a day that can't be read. If a tenth guess was saved and its entry wasn't, the next visit enters it. All 9,999 entries take about 3 MB.
 - **A market that's been set aside is still one that you've finished.** Its answers are known, so a replay isn't entered after a fresh start either, and its number is still avoided in a draw. The question says so.
 - **A fresh start takes in every day that has had its tenth guess** when you agree, even one whose last count is still going, or that another tab finished while the question was open. A day with a guess still to come is entered as usual.
 - **The numbers that are set aside are saved apart from the ledger,** so a tab that still has the older page can add an entry without bringing the earlier days back.
