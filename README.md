@@ -28,7 +28,9 @@ It's written in Stet, whose pages are experimental, and it has only been tried i
 - Each holds 30 to 1,000 oranges, and no two hold the same number. At least two hold under 100, and at least two over 600.
 - Someone who knows each stack's place in the day and its shape, but never looks, can't average over 600 points.
 
-The first three are proved. The sizes are drawn again until they fit, and that this always ends is only tested, by dealing every market. The last is worked out by `test/every_market.stet`, which tries every guess up to 1,000 against all 9,999 markets. The best blind player averages 540, even knowing which stacks are partly sold and how many small and large ones are still owed. At the street markets they average 855. That script also checks that no market of either kind has changed, and that no count's labels crowd each other. To keep them apart on a phone, no stack has more than 15 layers.
+The first three are proved. The sizes are drawn again until they fit, and that this always ends is only tested, by dealing every market. The last is worked out by `test/every_market.stet`, which tries every guess up to 1,000 against all 9,999 markets. The best blind player averages 540, even knowing which stacks are partly sold and how many small and large ones are still owed. At the street markets they average 855. That script also checks that no market of either kind has changed.
+
+No count's labels should crowd each other, so no stack has more than 15 layers. The script checks the totals beside the lifted layers. The sums under the laid-out layers are tested for just four stacks, and in some others they run together (see REVIEWS.md).
 
 ## The rules that it keeps
 
@@ -36,27 +38,40 @@ These are proved, for every stack that the code can make. A proof says nothing a
 
 - **Every orange rests on the table or on a full set of supports:** four in a square grid, and three in a triangular one. That those are the oranges that touch it from below is only tested.
 - **No stack has a secret hollow inside it.** Under any orange it's solid fruit, all the way to the table. Behind any orange, as far as the back of its layer, every place holds fruit or is a gap that shows. Further back than that, no orange could have a full set of supports. That a corner stack's crate is too low to wall any of that space in is only tested, at every size.
-- **Fruit is missing only where the gap shows.** No orange that's left hides any gap, however many sales follow. What "hides" means is `hides_gap` in sight.stet: an orange in front covers the gap's middle, or comes within a fifth of its radius of doing so. That this matches a real line of sight is only tested, by casting rays through space.
+- **Fruit is missing only where the gap shows.** No orange that's left hides any gap, however many sales follow. An orange hides a gap if it's in front and covers the gap's middle, or comes within a fifth of its radius of doing so. That this matches a real line of sight is only tested, by casting rays through space.
 - **The answer is the exact count.** Each layer's figure is the number of oranges at that height, with no gap counted. When a count ends it has every layer, and the fruit in view plus the fruit that's hidden is the number in the stack. A guess's outcome has those same figures. That the page asks about the stack on the stall, and lets each count reach its end, is only tested.
 - **What's drawn is what's counted.** Each layer's list of things to draw has each of its oranges just once, from back to front, at the spot where the rules of sight put it. Anything else in the list is marked as a gap, and is one. The proofs stop at those lists and figures. That the page turns them into circles, labels, "By layers" and "= Counted" is only tested, and so are their scale and where the layers move to.
 - **An orange is counted as in view** just when at least a tenth of 145 points on its face aren't covered by fruit in front. That this matches the screen is only tested, against the circles that Chromium draws.
 
-So are these, which are about the game.
+The game's rules below are proved too, with two gaps that they share.
+
+- **The proofs cover each rule, but not how the page uses it.** It's only tested that the page gives a rule the right day or ledger, saves the answer, and keeps to it across reloads and tabs.
+- **A median is only proved to lie between the two middle figures,** when there's an even number of them, as there always is in the ledger. So for 50 and 100 points, the proofs allow anything from 50 to 100. That it's halfway, and how it's rounded, is only tested.
+
+**The day**
 
 - Every stack of every market shows some fruit, hides some and holds at most 9,999, so any guess at it can be recorded. None is more than half sold, and a day's first four are whole and stand in no corner.
-- A day has at most ten rounds, and each takes one look and then one guess. That the page keeps to this across reloads and tabs is only tested.
-- A new day replaces only the day that the tab knew of, and keeps both best scores. That the player is asked first is only tested.
-- A guess earns the percentage that's given above, rounded down, and the day's score goes up by just that much. Only the exact answer earns 100 points, and a nearer guess from the same side never earns less. Recording a guess changes a best score only if that ends a day of its kind which beats it.
-- From the third stack on there's a verdict, which keeps to the limits in the table below. The overall figure is a median of the shares of hidden fruit that the guesses allow for. How the shares and the medians are rounded, and which stacks make the two halves, is only tested.
-- Someone whose guesses are all exact, or all but one, is told "You see right through them", however wild the one is. "The inside outgrows you" takes two guesses that keep up and two that fall behind, so it never comes after just three stacks.
-- Someone who never guesses more than was in view is told that they count the skin. Nobody is told that they imagine fruit unless a guess was too high, or that they miss the inside unless one was too low.
-- The list of rounds that the chart is drawn from has each one just once: in the order dealt at a street market, and in order of size at a wholesale one.
-- Offering the ledger a day adds an entry, with that day's score, just when it's a finished wholesale day whose number isn't there yet. No earlier entry is lost or changed. That the page offers each such day, keeps to this across reloads and tabs, and marks a replay's receipt, is only tested.
-- The entries that are listed are the latest 20, oldest first, leaving out those that are set aside and one that's being withheld. That it's withheld for just its last count is only tested.
-- Starting afresh sets aside just the markets that are in the ledger, along with any that were set aside before. The list is then empty, and none of them is listed while it's set aside, whatever is entered later. That the page hands over the newest ledger, saves what's set aside, draws its chart and figures from that list alone, and leaves the day and both best scores as they were, is only tested.
-- The page never starts the ledger afresh without a yes to a question. That it's the right question is only tested.
-- Each shape's figures are the number of its stacks in those entries, and medians of their points and shares. The shapes that are named are just those with the lowest median points, unless all tie. How the medians are rounded is only tested, and so is filing each guess under its shape, with its points and its share.
-- The numbers that a wholesale market is drawn from never include today's. They're all the others that were never entered, or all the others if there are none of those.
+- A day has at most ten rounds, and each takes one look and then one guess.
+- A new day keeps both best scores, and never replaces a day that has changed without this tab knowing. That you're asked first is only tested.
+- A guess earns the percentage that's given above, rounded down, and the day's score goes up by just that much. Only the exact answer earns 100 points, and a nearer guess from the same side never earns less. A guess changes a best score only by ending a day of that kind which beats it.
+- The chart is given each round just once: in the order dealt at a street market, and in order of size at a wholesale one.
+
+**The verdict**
+
+- A guess's *share* is how much of the hidden fruit it allows for: 0% for just the fruit in view, and 100% for the exact answer. How it's rounded is only tested.
+- From the third stack on there's a verdict, which keeps to the limits in the table below. Its overall figure is the median share. That its other two figures are the medians of the smaller and the larger stacks is only tested, and they decide "The inside outgrows you".
+- That verdict takes two shares of 70% or more and two of less, so it never comes after just three stacks.
+- If your guesses are all exact, or all but one, you're told "You see right through them", however wild the one is.
+- If you never guess more than was in view, you're told that you count the skin. You're never told that you imagine fruit unless a guess was too high, or that you miss the inside unless one was too low.
+
+**The ledger**
+
+- A day is entered, with its score, just when it's a finished wholesale day whose number isn't there yet. Entering it loses or changes no earlier entry. That a replay's receipt is marked is only tested.
+- The ledger lists its latest 20 entries, oldest first. It leaves out those that are set aside, and one that the page holds back. That the page holds one back for just its last count is only tested.
+- Starting afresh sets aside every market in the ledger, keeps aside those that already were, and adds no others. The list is then empty, and a market is never listed while it's set aside, whatever is entered later. That the day and both best scores stay as they were is only tested.
+- Start afresh never goes ahead without a yes to a question. That it's the right question, and that nothing else sets days aside or brings them back, is only tested.
+- Each shape's figures are the number of its stacks in the listed entries, and their median points and share. The shapes that are named are just those with the lowest median points, unless all tie. That each guess is filed under its own shape, with its own points and share, is only tested.
+- A new wholesale market is drawn from all the numbers that aren't in the ledger, or from all the numbers if that leaves none. Today's is always left out.
 
 The rest is only tested. That includes the shapes themselves, the five seconds, and all that the page shows: the stack, its count, the chart, the verdict's words, the receipt and the ledger. A guess's range, and a saved day's, are checked as the page runs. The tests add up the five seconds across many questions and visits to the back room, but their browser draws a frame at every step. That the time between frames is counted too was only measured by hand.
 
