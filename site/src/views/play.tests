@@ -1,5 +1,5 @@
 import random
-import test_tabs { BrowserTab, css, open_blank_tab, role, wait }
+import test_tabs { BoundingBox, BrowserTab, css, open_blank_tab, role, wait }
 import ../helpers { answer, click_in_header, figures, guess, open_game, play }
 
 with test_tabs
@@ -190,4 +190,60 @@ test "on a touch screen, Stay doesn't bring the keyboard up over the stack" {
   expect is_on_show(tab) and not tab.is_focused("How many oranges?")
   wait(6s)
   expect tab.is_focused("How many oranges?")
+}
+
+fn is_in_window(box: BoundingBox, width: Int, height: Int) -> Bool {
+  0.0 <= box.x
+    and box.x + box.width <= F64(width)
+    and 0.0 <= box.y
+    and box.y + box.height <= F64(height)
+}
+
+fn oranges_in_window(tab: BrowserTab, width: Int, height: Int) -> Int {
+  tab.bounding_boxes(css(".orange")).count(orange => is_in_window(orange, width, height))
+}
+
+// The look at market 7's first stack, which holds 30, began a second ago.
+fn open_first_look(width: Int, height: Int) -> BrowserTab {
+  tab = open_game()
+  tab.resize(width, height)
+  tab.press("enter")
+  wait(1s)
+  tab
+}
+
+test "in a small window, typing leaves the stack in sight, and the field shows after the shutter" {
+  set_time_limit(120s)
+  (width, height) = each((546, 264), (320, 256), (568, 320), (600, 300), (1280, 800))
+  tab = open_first_look(width, height)
+  for key in ["3", "0"] {
+    tab.press(key)
+    expect oranges_in_window(tab, width, height) == 30
+  }
+
+  for _ in 0..4 {
+    wait(1200ms)
+    expect is_on_show(tab) and oranges_in_window(tab, width, height) == 30
+  }
+
+  wait(1s)
+  expect is_shut_away(tab) and is_in_window(tab.bounding_box(css("input")), width, height)
+  expect tab.value("How many oranges?") == "30"
+  tab.press("enter")
+  wait(10s)
+  expect tab.texts(css(".result")) == ["Exactly right! +100 points"]
+}
+
+test "in a small window a guess can still come early, and the next stack stays in sight too" {
+  set_time_limit(120s)
+  tab = open_first_look(546, 264)
+  for key in ["3", "0", "enter"] { tab.press(key) }
+  expect tab.is_visible("Skip the count") and oranges_in_window(tab, 546, 264) == 30
+  wait(10s)
+  expect tab.texts(css(".result")) == ["Exactly right! +100 points"]
+
+  tab.press("enter")
+  wait(1s)
+  tab.press("8")
+  expect tab.value("How many oranges?") == "8" and oranges_in_window(tab, 546, 264) == 84
 }
