@@ -247,3 +247,40 @@ test "in a small window a guess can still come early, and the next stack stays i
   tab.press("8")
   expect tab.value("How many oranges?") == "8" and oranges_in_window(tab, 546, 264) == 84
 }
+
+// There's no digit but 0, so that Enter is always refused and the look goes on.
+const stray_keys: List<Text> = [
+  "0", "x", "space", "backspace", "delete", "left", "right", "up", "down", "home", "end", "ctrl+a",
+  "enter", "pagedown",
+]
+
+// The tenth stack of wholesale 2 has 15 layers, and takes the whole height of the stall.
+test "in any window, no key takes any of the stack out of sight, and then the field shows" {
+  set_time_limit(120s)
+  var rng = random.new(each(1..=2))
+  tab = open_game("/")
+  outcomes = helpers.outcomes_at(2)
+  for (least_width, most_width) in [(320, 608), (609, 896), (897, 1400)] {
+    for (least_height, most_height) in [(180, 260), (261, 511), (512, 900)] {
+      (width, height) =
+        (rng.between(least_width, most_width), rng.between(least_height, most_height))
+      tab.resize(width, height)
+      helpers.store_nine(tab, 2, outcomes)
+      tab.click("Show stack 10")
+      wait(1s)
+      if rng.below(2) == 0 { take_break(tab, Break.all[rng.below(Break.all.size)], 1s) }
+
+      var keys = stray_keys
+      rng.shuffle(edit keys)
+      for key in keys + ["tab", "space", "shift+tab", "0"] {
+        tab.press(key)
+        wait(200ms)
+        expect is_on_show(tab)
+        expect tab.bounding_boxes(css(".layer")).all(layer => is_in_window(layer, width, height))
+      }
+
+      wait(2s)
+      expect is_shut_away(tab) and is_in_window(tab.bounding_box(css("input")), width, height)
+    }
+  }
+}
