@@ -7,6 +7,7 @@ A guessing game in a web page. A grocer's stack of oranges shows for five second
 - **There are two kinds of market.** A street market's stacks grow through the day, in much the same way each time. A wholesale market's come in any order of size, so they can't be learned by heart, and its chart sorts them from the smallest up. Its opening card says that they come in any order, and that the ledger tracks these days. "Wholesale" and "Street market" begin a day of the other kind, and New market and Play again keep to the same one.
 - **Each market has a number,** from 1 to 9999, and a link such as `/?market=7` or `/?wholesale=7` gives a friend the same ten stacks. Those two are different markets. A bad number is ignored, and if a link has two good ones, `market` wins. Your day, and your best score at each kind, are saved in the browser. A reload doesn't give you a second look, or keep a guess that you've only typed. From your first guess until the receipt, you're asked before another market takes the day's place.
 - **A look waits** while "Go to a new market?" is open, with the shutter down. Stay, or Escape, brings the stack back with the time that it had left, keeps a guess that's been typed, and puts a keyboard's cursor back in it. It waits for the back room, the ledger and a hidden tab too.
+- **Typing never takes the stack out of sight.** During a look the stall fits the window, and stays at its top if the page scrolls down to the field. You can still scroll up to the header. Once the shutter is down, the field is brought into view.
 - **In the back room** you can build any of the shapes, sell some of it, and take it apart with no clock running.
 - **The ledger** is saved in the browser too. A wholesale day is entered at its tenth guess, and shows once that count has ended. Only a number's first finish is entered, and a replay's receipt says that it wasn't. For the latest 20 entries, it charts the scores, gives each shape's median points and median share of the hidden fruit, and names the shapes with the lowest median points, unless all five tie. A drawn wholesale number is never today's, and is one that was never entered, if there is one.
 - **Start afresh** sets aside every day that's been entered so far, once you've agreed. The ledger then shows as empty in every tab, and its chart and figures are of later days alone. The day that you're playing and both best scores stay as they are. There's no undo, and an empty ledger has no such button.

@@ -19,9 +19,14 @@ html, body { background: var(--paper); }
 .stage { position: relative; container-type: inline-size; }
 .sidebar { display: grid; grid-template-columns: minmax(0, 1fr); gap: 1rem; }
 
+/* A browser scrolls to whatever is typed, so during a look the stage fits the window and stays in it. */
+.pinned { position: sticky; top: 0; z-index: 1; max-width: 125dvh; }
+#stage-top { position: absolute; }
+
+/* This isn't a grid, where a pinned stage couldn't leave its own row. */
 @media (max-width: 56rem) and (min-height: 32rem), (max-width: 38rem) {
   :root { --sidebar: 100%; }
-  .workspace { grid-template-columns: minmax(0, 1fr); gap: 0.75rem; }
+  .workspace { display: flex; flex-direction: column; align-items: stretch; gap: 0.75rem; }
   .stage { width: 100%; max-width: 72dvh; margin-inline: auto; }
   .workspace.closed .sidebar { order: -1; }
 }

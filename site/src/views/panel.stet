@@ -69,7 +69,7 @@ view Question() {
   <p role="status">
     if game.phase == :guessing { "Time's up. Count the inside too." } else { "Have a good look." }
   </p>
-  <form on.submit={if @guess is some(number) { game.make_guess(number) }}>
+  <form id="guess-form" on.submit={if @guess is some(number) { game.make_guess(number) }}>
     <label>
       "How many oranges?"
       <input

@@ -40,7 +40,17 @@ pub view Play() {
     restart on game.phase
 
     await next_draw()
+
+    // A pinned stage is always in view, but may be over the panel, so this goes to its own place.
+    Window.scroll_into_view("stage-top")
     Window.scroll_into_view("stage")
+  }
+
+  task show_field {
+    run while game.phase == :guessing
+
+    await next_draw()
+    Window.scroll_into_view("guess-form")
   }
 
   <div class="workspace" class.closed={game.is_closed}>
@@ -75,7 +85,8 @@ view Stage() {
     "How many?"
   }
 
-  <div id="stage" class="stage">
+  <div id="stage-top"></div>
+  <div id="stage" class="stage" class.pinned={game.phase == :looking}>
     <Stall label={if @is_shut { "The stall, with its shutter down" } else { "Oranges: {@title}" }}>
       if not @is_shut { <Pile exhibit={game.exhibit} pose={@pose}/> }
       if game.phase == :looking { <Countdown left={timeline.look_left(game.seconds)}/> }

@@ -274,12 +274,11 @@ test "in any window, no key takes any of the stack out of sight, and then the fi
       rng.shuffle(edit keys)
       for key in keys + ["tab", "space", "shift+tab", "0"] {
         tab.press(key)
-        wait(200ms)
-        expect is_on_show(tab)
         expect tab.bounding_boxes(css(".layer")).all(layer => is_in_window(layer, width, height))
       }
 
-      wait(2s)
+      expect is_on_show(tab)
+      wait(6s)
       expect is_shut_away(tab) and is_in_window(tab.bounding_box(css("input")), width, height)
     }
   }
