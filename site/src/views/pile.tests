@@ -188,3 +188,30 @@ test "the largest counts can be read on a phone" {
     }
   }
 }
+
+test "long sums under small layers stand well apart, and are as large as any others" {
+  set_time_limit(120s)
+  (number, round, total) = each((101, 9, 805), (72, 9, 814), (212, 7, 776), (391, 4, 814))
+  tab = open_game("/")
+  helpers.store_day(tab, number, helpers.outcomes_at(number)[..round])
+  tab.click("Show stack {round + 1}")
+  answer(tab, total)
+  expect figures(tab)[2] == "{total}"
+  if number == 101 {
+    expect tab.texts(css(".layer-total")).reversed()[..3] == ["1", "14", "30"]
+    expect tab.texts(css(".working")).reversed()[..3]
+      == ["1 + … + 5 − 14", "1 + … + 7 − 14", "1 + … + 9 − 15"]
+  }
+
+  for (width, height, font_size) in [(1366, 768, 15.0), (390, 800, 18.0)] {
+    tab.resize(width, height)
+    (stall, sums) = (tab.bounding_box(css(".stall")), tab.bounding_boxes(css(".working")))
+    em = font_size * stall.width / staging.stage_width
+    for i, sum in sums {
+      // A space within a sum is about a quarter of an em.
+      padded = BoundingBox { ..sum, x: sum.x - em, width: sum.width + 2.0 * em }
+      expect sum.height >= em and not sums[..i].any(other => other.overlaps(padded))
+      expect stall.x < sum.x and sum.x + sum.width < stall.x + stall.width
+    }
+  }
+}
