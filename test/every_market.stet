@@ -7,8 +7,7 @@ import /site/src/rules/market { Market, MarketKind, MarketNumber, round_count }
 import /site/src/rules/shape { Form, Shape }
 import /site/src/rules/stack { Stack }
 import /site/src/scene/exhibit { Exhibit }
-import /site/src/scene/staging
-import /site/src/scene/timeline { Pose }
+import ./legibility
 
 const market_count = 9999
 
@@ -21,22 +20,10 @@ table checksum_for(kind: MarketKind) -> u32 {
 // A stack's count, and how many oranges had been sold from it.
 data Dealt { outcome: Outcome, sold: Int }
 
-// A phone's digits are 20 high on the stage, and an orange of radius 4.5 is about 4 pixels across.
-fn is_legible(exhibit: Exhibit) -> Bool {
-  layers = exhibit.slices.size
-  aloft = staging.scene_for(exhibit, Pose { lifted: F64(layers) }).berths
-  laid_out = staging.scene_for(exhibit, timeline.pose_by_percent(100, layers)).berths
-  for i in 1..layers {
-    (lower, upper) = (aloft[i - 1].label, aloft[i].label)
-    if lower.y - upper.y < 21.0 and (lower.x - upper.x).abs() < 45.0 { return false }
-  }
-
-  laid_out[0].placement.scale >= 4.5
-}
-
 fn count(stack: Stack) -> Dealt {
   exhibit = Exhibit(stack)
-  if not is_legible(exhibit) { panic("a count is too crowded to read") }
+  if not legibility.is_legible_aloft(exhibit) { panic("a lifted stack is too crowded to read") }
+  if not legibility.is_legible_laid_out(exhibit) { panic("a count is too crowded to read") }
   outcome = exhibit.outcome_of(1)
   if outcome.total() != stack.oranges.size { panic("a stack is miscounted") }
   Dealt { outcome, sold: stack.gaps().size }

@@ -1,4 +1,5 @@
 import test_tabs { BrowserTab, css, wait }
+import /test/legibility
 import ../game { Phase }
 import ../helpers { figures, open_game }
 
@@ -49,14 +50,16 @@ test "a look waits while the player is in the back room" {
 }
 
 // Nothing is drawn here, so it can try every setting of the controls.
-test "every stack that the controls allow can be built and counted" {
+test "every stack that the controls allow can be built and counted, and its count read" {
   set_time_limit(120s)
   shape_name = each(Form.all)
   for rows in least_side..=most_side {
     shape = shape_of(shape_name, u8(rows))
     whole = shape.places().size
     for percent in 0..=60 by 5 {
-      expect Exhibit(stack_of(shape, percent)).count.total() == whole - whole * percent / 100
+      shown = Exhibit(stack_of(shape, percent))
+      expect shown.count.total() == whole - whole * percent / 100
+      expect legibility.is_legible_laid_out(shown)
     }
   }
 }

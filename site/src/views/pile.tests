@@ -1,4 +1,5 @@
 import test_tabs { BoundingBox, css, wait }
+import /test/legibility
 import ../helpers { answer, figures, guess, number_in, open_game, play }
 import ../rules/market
 import ../rules/shape { Form }
@@ -213,5 +214,23 @@ test "long sums under small layers stand well apart, and are as large as any oth
       expect sum.height >= em and not sums[..i].any(other => other.overlaps(padded))
       expect stall.x < sum.x and sum.x + sum.width < stall.x + stall.width
     }
+  }
+}
+
+test "no sum is wider on the screen than the tests of every stack take it to be" {
+  tab = open_game()
+  tab.click("Back room")
+  tab.resize(each(1366, 390), 800)
+  for (control, setting) in [("Rows", "12"), ("Sold", "30"), ("Take the stack apart", "100")] {
+    tab.type(control, setting)
+  }
+
+  scale = tab.bounding_box(css(".stall")).width / staging.stage_width
+  for form in Form.all {
+    tab.type("Shape", form.title)
+    widths = tab.bounding_boxes(css(".working")).map(sum => sum.width / scale)
+    sums = tab.texts(css(".working"))
+    expect widths.size == sums.size
+    for i, sum in sums { expect widths[i] <= legibility.width_of_sum(sum) + 1.0 }
   }
 }
