@@ -31,7 +31,7 @@ It's written in Stet, whose pages are experimental, and it has only been tried i
 
 The first three are proved. The sizes are drawn again until they fit, and that this always ends is only tested, by dealing every market. The last is worked out by `test/every_market.stet`, which tries every guess up to 1,000 against all 9,999 markets. The best blind player averages 540, even knowing which stacks are partly sold and how many small and large ones are still owed. At the street markets they average 855. That script also checks that no market of either kind has changed.
 
-No count's labels should crowd each other, so no stack has more than 15 layers. The script checks the totals beside the lifted layers. The sums under the laid-out layers are tested for just four stacks, and in some others they run together (see REVIEWS.md).
+No count's labels should crowd each other, so no stack has more than 15 layers. Once the layers are laid out, each has room for its own sum, however long that is. The script checks the totals beside the lifted layers, and that in every finished count each total and sum is clear of the others and inside the picture. A test checks the same of all the back room's finished counts. Both allow for a font that's a tenth wider than Arial, and only a few stacks are measured in Chromium. In a much wider one, such as DejaVu Sans, the longest sums would touch.
 
 ## The rules that it keeps
 

@@ -4,17 +4,18 @@ import /site/src/scene/exhibit { Exhibit }
 import /site/src/scene/geometry { Bounds, Point, bounds_of }
 import /site/src/scene/staging { stage_height, stage_width }
 import /site/src/scene/timeline { Pose }
-import /site/src/views/words
+import /site/src/scene/working { working_of }
 
-// The widths of DejaVu Sans, which is an unusually wide font.
+// These are Arial's widths.
 table ems_of(letter: Char) -> F64 {
-  '0'..='9'         => 0.636
-  '+' or '−' or '×' => 0.838
-  ' '               => 0.318
+  '0'..='9'         => 0.556
+  '+' or '−' or '×' => 0.584
+  ' '               => 0.278
   else              => 1.0
 }
 
-// A sum is in type of size 15, or on a phone of size 18 with narrower spaces.
+// A sum is in type of size 15, or on a phone of size 18 with narrower spaces. The device's own font
+// may be wider than Arial, so a tenth is added.
 pub fn width_of_sum(sum: Str) -> F64 {
   var ems = 0.0, spaces = 0.0
   for letter in sum.chars {
@@ -22,7 +23,7 @@ pub fn width_of_sum(sum: Str) -> F64 {
     if letter == ' ' { spaces += 1.0 }
   }
 
-  max(15.0 * ems, 18.0 * (ems - 0.2 * spaces))
+  1.1 * max(15.0 * ems, 18.0 * (ems - 0.2 * spaces))
 }
 
 // The box round a total, which is bold and on a phone of size 30, and the sum under it.
@@ -43,7 +44,7 @@ fn are_apart(one: Bounds, other: Bounds, gap: F64) -> Bool {
     or other.bottom + gap <= one.top
 }
 
-// Two labels are at least this far apart, which is two and a half of the spaces within a sum.
+// Two labels are at least this far apart, which is nearly three of the spaces within a sum.
 const least_gap = 12.0
 
 // An orange of radius 4.5 is about 4 pixels across on a phone.
@@ -52,7 +53,7 @@ pub fn is_legible_laid_out(exhibit: Exhibit) -> Bool {
   var labels = List<Bounds>(), layers = List<Bounds>()
   for height, slice in exhibit.slices {
     (berth, total) = (berths[height], slice.count.total())
-    label = label_at(berth.label, total, words.working_of(exhibit.shape, height, total))
+    label = label_at(berth.label, total, working_of(exhibit.shape, height, total))
     if not labels.all(other => are_apart(label, other, least_gap)) { return false }
     labels.push(label)
     layers.push(bounds_of(slice.flat.corners().map(corner => berth.placement.locate(corner))))

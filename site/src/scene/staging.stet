@@ -2,7 +2,8 @@
 import ./exhibit { Exhibit, Slice }
 import ./geometry { Bounds, Placement, Point, blend, bounds_of }
 import ./timeline { Pose }
-import ./trays
+import ./trays { Tray }
+import ./working
 
 pub const stage_width = 800.0
 pub const stage_height = 640.0
@@ -21,7 +22,7 @@ pub data Scene { furniture: Placement, counter_edge: F64, berths: List<Berth> }
 pub fn scene_for(exhibit: Exhibit, pose: Pose) -> Scene {
   rises = rises_of(exhibit, pose)
   camera = camera_for(exhibit, rises)
-  flat = trays.lay_out(exhibit.slices.reversed().map(slice => slice.flat), room)
+  flat = trays.lay_out(trays_for(exhibit), room)
   var berths = List<Berth>()
   for height, slice in exhibit.slices {
     aloft =
@@ -40,6 +41,17 @@ pub fn scene_for(exhibit: Exhibit, pose: Pose) -> Scene {
     counter_edge: blend(behind.y, stage_height + 2.0, pose.spread),
     berths,
   }
+}
+
+// They're in the order of the count, from the top down.
+fn trays_for(exhibit: Exhibit) -> List<Tray> {
+  var found = List<Tray>()
+  for height, slice in reverse exhibit.slices {
+    sum = working.working_of(exhibit.shape, height, slice.count.total())
+    found.push(Tray { outline: slice.flat, label_width: working.width_of(sum) })
+  }
+
+  found
 }
 
 fn berth_aloft(slice: Slice, placement: Placement) -> Berth {

@@ -3,16 +3,22 @@ import ./geometry { Bounds, Placement, Point }
 
 // Under each layer there's room for its label, which may be wider than it is.
 const label_height = 60.0
-const label_width = 84.0
+const least_width = 84.0
 const spacing = 14.0
 
 const largest_radius = 30.0
 
+// A layer's `outline` is in oranges' radii, but its label is the same size at any scale.
+pub data Tray { outline: Bounds, label_width: F64 }
+
+fn Tray.width(self, scale: F64) -> F64 {
+  max(max(@outline.width() * scale, @label_width), least_width) + spacing
+}
+
 // One line of trays, which is the layers from `first` up to `end`.
 data Shelf { first: Int, end: Int, width: F64, height: F64 }
 
-// `layers` gives each one's outline, in oranges' radii.
-pub fn lay_out(layers: [Bounds], room: Bounds) -> List<Placement> {
+pub fn lay_out(layers: [Tray], room: Bounds) -> List<Placement> {
   var scale = largest_radius
   while not fits(shelves_for(layers, scale, room.width()), room) { scale *= 0.97 }
 
@@ -23,10 +29,10 @@ pub fn lay_out(layers: [Bounds], room: Bounds) -> List<Placement> {
     bottom += margin + shelf.height
     var left = room.center().x - shelf.width / 2.0
     for layer in layers[shelf.first..shelf.end] {
-      width = tray_width(layer, scale)
+      width = layer.width(scale)
       origin = Point {
-        x: left + width / 2.0 - layer.center().x * scale,
-        y: bottom - label_height - layer.bottom * scale,
+        x: left + width / 2.0 - layer.outline.center().x * scale,
+        y: bottom - label_height - layer.outline.bottom * scale,
       }
 
       placements.push(Placement { origin, scale })
@@ -37,14 +43,10 @@ pub fn lay_out(layers: [Bounds], room: Bounds) -> List<Placement> {
   placements
 }
 
-fn tray_width(layer: Bounds, scale: F64) -> F64 {
-  max(layer.width() * scale, label_width) + spacing
-}
-
-fn shelves_for(layers: [Bounds], scale: F64, most_width: F64) -> List<Shelf> {
+fn shelves_for(layers: [Tray], scale: F64, most_width: F64) -> List<Shelf> {
   var shelves = List<Shelf>()
   for i, layer in layers {
-    width = tray_width(layer, scale)
+    width = layer.width(scale)
     if shelves.is_empty() or shelves[shelves.size - 1].width + width > most_width {
       shelves.push(Shelf { first: i, end: i, width: 0.0, height: 0.0 })
     }
@@ -52,7 +54,7 @@ fn shelves_for(layers: [Bounds], scale: F64, most_width: F64) -> List<Shelf> {
     edit shelf = shelves[shelves.size - 1]
     shelf.end += 1
     shelf.width += width
-    shelf.height = max(shelf.height, layer.height() * scale + label_height)
+    shelf.height = max(shelf.height, layer.outline.height() * scale + label_height)
   }
 
   shelves

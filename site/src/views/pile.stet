@@ -5,8 +5,8 @@ import ../scene/geometry { Point, polygon }
 import ../scene/lighting
 import ../scene/staging
 import ../scene/timeline { Pose }
+import ../scene/working { working_of }
 import ./stall { Counter }
-import ./words
 
 type Coat = ripe | painted
 
@@ -33,7 +33,7 @@ pub view Pile(exhibit: Exhibit, pose: Pose) {
     if pose.is_counted(exhibit.depth_of(height)) {
       <Label
         total={slice.count.total()}
-        working={words.working_of(exhibit.shape, height, slice.count.total())}
+        working={working_of(exhibit.shape, height, slice.count.total())}
         at={@scene.berths[height].label}
         spread={pose.spread}
       />

@@ -2,7 +2,7 @@
 import ../rules/day { Outcome }
 import ../rules/habit { Habit, Reading }
 import ../rules/market { Market }
-import ../rules/shape { Form, Shape }
+import ../rules/shape { Form }
 
 pub fn name_of(market: Market) -> Text { "{market.kind.word} {market.number}" }
 
@@ -19,25 +19,6 @@ pub fn miss_of(outcome: Outcome) -> Text {
   } else {
     "{miss} too many"
   }
-}
-
-// The sum that gives a layer's total, such as "5 × 8", or "1 + … + 6 − 4" if four have been sold.
-pub fn working_of(shape: Shape, layer: Int, total: Int) -> Text {
-  (rows, length) = (shape.rows_in(layer), shape.row_length(layer, 0))
-  (whole, sum) = if shape.form.has_triangles {
-    (rows * (rows + 1) / 2, staircase(rows))
-  } else {
-    (rows * length, "{rows} × {length}")
-  }
-
-  if total < whole { "{sum} − {whole - total}" } else { sum }
-}
-
-table staircase(rows: Int) -> Text {
-  1    => ""
-  2    => "1 + 2"
-  3    => "1 + 2 + 3"
-  else => "1 + … + {rows}"
 }
 
 pub table verdict_of(habit: Habit) -> Str {
