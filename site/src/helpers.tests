@@ -75,6 +75,12 @@ pub fn saved_entries(tab: BrowserTab) -> List<Text> {
   saved.latest(SetAside(), none).map(entry => "{entry.number}: {entry.score()}")
 }
 
+// What's saved when every wholesale number is set aside, except for these.
+pub fn all_set_aside_but(spared: [Int]) -> Text {
+  numbers = List.filled_by(9999, i => i + 1).filter(number => not spared.has(number))
+  `{"numbers":` + json.encode(numbers) + "}"
+}
+
 pub fn is_marked_as_replay(tab: BrowserTab) -> Bool { tab.has_text(css("body"), "wasn't entered") }
 
 // Closing time has a second button of the same name.
