@@ -86,7 +86,7 @@ fn random_number() -> MarketNumber { 1 + Random.below(9999) }
 pub fn other_market(kind: MarketKind) -> Market {
   if kind == :wholesale {
     @book.read_again()
-    numbers = @book.value.numbers_to_draw(@today.number)
+    numbers = @book.value.numbers_to_draw(@aside.value, @today.number)
     return Market { kind, number: numbers[Random.below(numbers.size)] }
   }
 

@@ -102,12 +102,16 @@ pub proof fn stays_out(ledger: Ledger, aside: SetAside, later: Ledger, withheld:
 }
 
 // The numbers that a new wholesale market is drawn from.
-pub fn Ledger.numbers_to_draw(self, today: MarketNumber) -> List<MarketNumber> {
+pub fn Ledger.numbers_to_draw(self, aside: SetAside, today: MarketNumber) -> List<MarketNumber> {
   claim not result.is_empty() and not result.has(today)
 
-  spec has_fresh = any number: MarketNumber { number != today and not @has(number) }
+  spec has_fresh = any number: MarketNumber {
+    number != today and not @has(number) and not aside.has(number)
+  }
+
   claim every number: MarketNumber {
-    result.has(number) == (number != today and not (has_fresh and @has(number)))
+    result.has(number)
+      == (number != today and not (has_fresh and (@has(number) or aside.has(number))))
   }
 
   numbers = List.filled_by(9999, i => MarketNumber(i + 1))
@@ -115,6 +119,28 @@ pub fn Ledger.numbers_to_draw(self, today: MarketNumber) -> List<MarketNumber> {
   others = numbers.filter(number => number != today)
   fresh = others.filter(number => not @has(number))
   if fresh.is_empty() { others } else { fresh }
+}
+
+// Nobody is dealt a market whose finish won't be listed, while there's `another` still to finish.
+pub proof fn draw_is_not_wasted(
+  ledger: Ledger,
+  aside: SetAside,
+  today: MarketNumber,
+  another: MarketNumber,
+  day: Day,
+) {
+  require another != today and not ledger.has(another) and not aside.has(another)
+  require day.market().kind == :wholesale and day.outcomes.size == round_count
+  claim if ledger.numbers_to_draw(aside, today).has(day.market().number) {
+    if ledger.is_filled_by(aside, day) returns is_shown { is_shown }
+  }
+}
+
+// Whether entering this day would put it at the end of the entries that are shown.
+fn Ledger.is_filled_by(self, aside: SetAside, day: Day) -> Bool {
+  var later = self
+  later.enter(day)
+  not @has(day.market().number) and later.latest(aside, none).last()?.number == day.market().number
 }
 
 // How the player does at one shape, sold or whole. `points` and `share` are medians.

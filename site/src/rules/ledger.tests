@@ -114,10 +114,11 @@ expect most_fooling([]) == []
 test "a drawn number is never today's, and is a fresh one for as long as there is one" {
   days = List.filled_by(9999, i => day_with(i + 1, List.filled(10, 9999)))
   var ledger = ledger_of(days[1..9998])
-  expect ledger.numbers_to_draw(5) == [1, 9999] and ledger.numbers_to_draw(1) == [9999]
+  expect ledger.numbers_to_draw(SetAside(), 5) == [1, 9999]
+    and ledger.numbers_to_draw(SetAside(), 1) == [9999]
 
   ledger.enter(days[0])
-  expect ledger.numbers_to_draw(9999) == List.filled_by(9998, i => i + 1)
+  expect ledger.numbers_to_draw(SetAside(), 9999) == List.filled_by(9998, i => i + 1)
 
   // A browser keeps about five million characters for a site.
   expect json.encode(ledger).size < 3_600_000
