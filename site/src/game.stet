@@ -85,7 +85,7 @@ fn random_number() -> MarketNumber { 1 + Random.below(9999) }
 // A market of that kind, with any number but today's.
 pub fn other_market(kind: MarketKind) -> Market {
   if kind == :wholesale {
-    @book.read_again()
+    read_ledger_again()
     numbers = @book.value.numbers_to_draw(@aside.value, @today.number)
     return Market { kind, number: numbers[Random.below(numbers.size)] }
   }
@@ -165,10 +165,14 @@ pub fn make_guess(guess: Guess) {
 
 fn is_in_ledger(place: Market) -> Bool {
   if place.kind != :wholesale { return false }
-  @book.read_again()
+  read_ledger_again()
+  @book.value.is_used(@aside.value, place.number)
+}
 
-  // What's set aside can outlast a ledger that's spoiled, and an entry for it would never show.
-  @book.value.has(place.number) or @aside.value.has(place.number)
+// A tab that was asleep may not have heard of another's entry, or of its fresh start.
+fn read_ledger_again() {
+  @book.read_again()
+  @aside.read_again()
 }
 
 // Enters today in the ledger, if it's due there.

@@ -101,6 +101,12 @@ pub proof fn stays_out(ledger: Ledger, aside: SetAside, later: Ledger, withheld:
   claim every entry in later.latest(aside, withheld) { not ledger.has(entry.number) }
 }
 
+// Whether a finish of that market would be a replay. What's set aside can outlast a ledger that's
+// spoiled, and an entry for it would never show.
+pub fn Ledger.is_used(self, aside: SetAside, number: MarketNumber) -> Bool {
+  @has(number) or aside.has(number)
+}
+
 // The numbers that a new wholesale market is drawn from.
 pub fn Ledger.numbers_to_draw(self, aside: SetAside, today: MarketNumber) -> List<MarketNumber> {
   claim not result.is_empty() and not result.has(today)
@@ -117,7 +123,7 @@ pub fn Ledger.numbers_to_draw(self, aside: SetAside, today: MarketNumber) -> Lis
   numbers = List.filled_by(9999, i => MarketNumber(i + 1))
   prove every number: MarketNumber { numbers[number - 1] == number }
   others = numbers.filter(number => number != today)
-  fresh = others.filter(number => not @has(number))
+  fresh = others.filter(number => not @is_used(aside, number))
   if fresh.is_empty() { others } else { fresh }
 }
 
