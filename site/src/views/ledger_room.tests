@@ -2,8 +2,8 @@ import json
 import random
 import test_tabs { BrowserTab, css, role, wait }
 import ../helpers {
-  answer, day_at, figures, finish, guess, guesses_at, is_marked_as_replay, open_game, outcomes_at,
-  play, store_nine,
+  answer, day_at, figures, finish, guess, guesses_at, is_marked_as_replay, market_name, open_game,
+  outcomes_at, play, store_nine,
 }
 import ../rules/day { Outcome }
 import ../rules/ledger { Ledger }
@@ -448,4 +448,67 @@ test "whatever two tabs do, both show just the first finishes since the last fre
   }
 
   expect fresh_starts >= 2
+}
+
+const controls: List<Text> = [
+  "Market stall", "Back room", "New market", "Wholesale", "Street market", "Play again",
+]
+
+// Opens the empty ledger, and presses each control that it names, in the order that they're named.
+fn follow_directions(tab: BrowserTab) {
+  tab.click("Ledger")
+  directions = tab.texts(css(".blank p")).join(" ")
+  named = controls.filter(it => directions.contains(it))
+  for control in named { expect tab.is_visible(control) }
+  for control in named.sorted_by(it => directions.cut_text(it).0.size) {
+    tab.click(control)
+    if tab.count(role(:dialog)) > 0 { tab.click("Leave this market") }
+  }
+}
+
+// Plays what's left of a wholesale day exactly, and returns its number.
+fn play_to_the_end(tab: BrowserTab) -> MarketNumber {
+  number = MarketNumber(
+    market_name(tab).strip_prefix("Wholesale ")?.to_int() else panic("it's a street market")
+  )
+
+  guesses = guesses_at(number)
+  while not tab.is_visible("Closing time") {
+    if tab.is_visible("Count them") {
+      guess(tab, guesses[tab.count(css(".bar"))])
+    } else {
+      tab.click(css(".panel button"))
+    }
+  }
+
+  number
+}
+
+test "the empty ledger's directions fill it, from a street market and from a wholesale day" {
+  set_time_limit(120s)
+  (address, guessed) = each(("/?wholesale=7", 0), ("/?wholesale=7", 5), ("/?market=7", 0))
+  tab = open_game(address)
+  play(tab, guesses_at(7)[..guessed])
+  follow_directions(tab)
+
+  // A day that will be entered isn't thrown away.
+  expect (play_to_the_end(tab) == 7) == (address == "/?wholesale=7")
+  expect read_ledger(tab).scores == ["1000"]
+}
+
+test "the directions fill the ledger after a fresh start, from the receipt and from a replay" {
+  set_time_limit(120s)
+  tab = open_game("/?wholesale=7")
+  finish(tab, guesses_at(7))
+  start_afresh(tab)
+  if each(none, 0, 3) is some(replayed) {
+    tab.visit("/?market=7")
+    tab.visit("/?wholesale=7")
+    play(tab, guesses_at(7)[..replayed])
+  }
+
+  follow_directions(tab)
+  number = play_to_the_end(tab)
+  shown = read_ledger(tab)
+  expect number != 7 and shown.numbers == ["{number}"] and shown.scores == ["1000"]
 }
