@@ -7,7 +7,7 @@ import ../helpers {
 }
 import ../rules/day { Outcome }
 import ../rules/ledger { Ledger }
-import ../rules/market { MarketNumber }
+import ../rules/market { MarketKind, MarketNumber }
 import ../rules/shape { Form }
 
 with test_tabs
@@ -458,10 +458,12 @@ const controls: List<Text> = [
 fn follow_directions(tab: BrowserTab) {
   tab.click("Ledger")
   directions = tab.texts(css(".blank p")).join(" ")
-  named = controls.filter(it => directions.contains(it))
+  named = List
+    .filled_by(directions.size, at => at)
+    .filter_map(at => copy controls.first_where(it => directions.bytes[at..].starts_with(it)))
   for control in named { expect tab.is_visible(control) }
-  for control in named.sorted_by(it => directions.cut_text(it).0.size) {
-    tab.click(control)
+  for control in named {
+    tab.click(if control == "Market stall" { role(:tab, control) } else { role(:button, control) })
     if tab.count(role(:dialog)) > 0 { tab.click("Leave this market") }
   }
 }
@@ -511,4 +513,49 @@ test "the directions fill the ledger after a fresh start, from the receipt and f
   number = play_to_the_end(tab)
   shown = read_ledger(tab)
   expect number != 7 and shown.numbers == ["{number}"] and shown.scores == ["1000"]
+}
+
+type Stage = opening | look | count | last_count | receipt
+
+// Takes market 7 of that kind as far as `stage`. A wholesale day's guesses are exact.
+fn open_at(kind: MarketKind, stage: Stage) -> BrowserTab {
+  tab = open_game("/?{kind.word}=7")
+  if stage == :opening { return tab }
+  outcomes = outcomes_at(7)
+  guessed = if stage is :look | :count { 8 } else { 9 }
+  saved = json.encode(day_at(7, outcomes[..guessed])).replace("wholesale", kind.name)
+  tab.store(:local, "day", `{"day":` + saved + "}")
+  tab.click("Show stack {guessed + 1}")
+  if stage != :look { guess(tab, outcomes[guessed].guess) }
+  if stage == :receipt { tab.reload() }
+  tab
+}
+
+type Left = every_number | all_but_todays | just_another | just_todays
+
+table set_aside_for(left: Left) -> Text {
+  :every_number   => `{"numbers":[]}`
+  :all_but_todays => `{"numbers":[7]}`
+  :just_another   => helpers.all_set_aside_but([4242])
+  :just_todays    => helpers.all_set_aside_but([7])
+}
+
+test "at any stage of any day, the directions fill the ledger as long as a market is left" {
+  set_time_limit(120s)
+  tab = open_at(each(MarketKind.all), each(Stage.all))
+  tab.store(:local, "set-aside", set_aside_for(each(Left.all)))
+  if read_ledger(tab) != nothing { tab.store(:local, "ledger", "oranges") }
+
+  follow_directions(tab)
+  number = play_to_the_end(tab)
+  shown = read_ledger(tab)
+  expect shown.numbers == ["{number}"] and shown.scores == ["1000"]
+}
+
+test "when no market is left, the empty ledger says so, and names nothing to press" {
+  tab = open_at(each(MarketKind.all), each(Stage.opening, Stage.receipt))
+  tab.store(:local, "set-aside", helpers.all_set_aside_but([]))
+  tab.click("Ledger")
+  expect tab.has_text(css(".blank"), "You've finished every wholesale market")
+  expect not controls.any(control => tab.has_text(css(".blank"), control))
 }
