@@ -10,6 +10,7 @@ A guessing game in a web page. A grocer's stack of oranges shows for five second
 - **Typing never takes the stack out of sight.** During a look the stall fits the window, and stays at its top if the page scrolls down to the field. You can still scroll up to the header. Once the shutter is down, the field is brought into view.
 - **In the back room** you can build any of the shapes, sell some of it, and take it apart with no clock running.
 - **The ledger** is saved in the browser too. A wholesale day is entered at its tenth guess, and shows once that count has ended. Only a number's first finish is entered, and a replay's receipt says that it wasn't. For the latest 20 entries, it charts the scores, gives each shape's median points and median share of the hidden fruit, and names the shapes with the lowest median points, unless all five tie. A drawn wholesale number is never today's, and is one that's neither entered nor set aside, if there is one.
+- **An empty ledger says how to fill it** from the day that you're on: by playing it to the end, if it will be entered, or else by the header's Wholesale or New market button. If every wholesale market has been finished, it says that none is left.
 - **Start afresh** sets aside every day that's been entered so far, once you've agreed. The ledger then shows as empty in every tab, and its chart and figures are of later days alone. The day that you're playing and both best scores stay as they are. There's no undo, and an empty ledger has no such button.
 
 **The score takes the player on trust,** in two ways. The back room stays open during a guess, and it can build and count many of the market's stacks. And a market that's replayed, with its answers known, is scored like any other, so it can set the best score. It never changes the ledger, but a market that was left before its tenth guess can be begun again, and that finish is its first.
@@ -73,6 +74,7 @@ The game's rules below are proved too, with two gaps that they share.
 - Start afresh never goes ahead without a yes to a question. That it's the right question, and that nothing else sets days aside or brings them back, is only tested.
 - Each shape's figures are the number of its stacks in the listed entries, and their median points and share. The shapes that are named are just those with the lowest median points, unless all tie. That each guess is filed under its own shape, with its own points and share, is only tested.
 - A new wholesale market is drawn from all the numbers that are neither in the ledger nor set aside, or from all the numbers if that leaves none. Today's is always left out. So while there's another to finish, a drawn market's entry would be listed.
+- An empty ledger's advice is to play on just when today is a wholesale day that isn't set aside, and is either still to be entered or entered and finished. It advises a single draw only if that can't give a replay, and finds no market left only if none is. Its words, and the buttons that they name, are only tested.
 
 The rest is only tested. That includes the shapes themselves, the five seconds, and all that the page shows: the stack, its count, the chart, the verdict's words, the receipt and the ledger. A guess's range, and a saved day's, are checked as the page runs. The tests add up the five seconds across many questions and visits to the back room, but their browser draws a frame at every step. That the time between frames is counted too was only measured by hand.
 

@@ -80,6 +80,8 @@ live is_being_entered = @phase == :counting and @today.kind == :wholesale and no
 pub live entries =
   @book.value.latest(@aside.value, if @is_being_entered { @today.number } else { none })
 
+pub live way_to_fill = @book.value.way_to_fill(@aside.value, @day)
+
 fn random_number() -> MarketNumber { 1 + Random.below(9999) }
 
 // A market of that kind, with any number but today's.

@@ -149,6 +149,36 @@ fn Ledger.is_filled_by(self, aside: SetAside, day: Day) -> Bool {
   not @has(day.market().number) and later.latest(aside, none).last()?.number == day.market().number
 }
 
+// How the player can fill a ledger that shows nothing. A draw leaves out today's number, so it takes
+// two if that's the only one left.
+pub type Way = play_on | draw | draw_twice | none_left
+
+pub fn Ledger.way_to_fill(self, aside: SetAside, day: Day) -> Way {
+  spec today = day.market().number
+  claim (result == :play_on)
+    == (day.market().kind == :wholesale
+      and not aside.has(today)
+      and @has(today) == (day.outcomes.size == round_count))
+
+  // Nobody is sent to draw a replay, or told to give up while a market is left.
+  claim if result == :draw {
+    every drawn in @numbers_to_draw(aside, today) { not @has(drawn) and not aside.has(drawn) }
+  }
+
+  claim if result is :draw_twice | :none_left {
+    every other: MarketNumber {
+      (@has(other) or aside.has(other)) == (result == :none_left or other != today)
+    }
+  }
+
+  // A finished day that's entered and doesn't show is only waiting for its last count to end.
+  number = day.market().number
+  will_show = if day.round() is none { @has(number) } else { not @has(number) }
+  if day.market().kind == :wholesale and will_show and not aside.has(number) { return :play_on }
+  if not @is_used(aside, @numbers_to_draw(aside, number)[0]) { return :draw }
+  if @is_used(aside, number) { :none_left } else { :draw_twice }
+}
+
 // How the player does at one shape, sold or whole. `points` and `share` are medians.
 pub data Standing { form: Form, stacks: Int, points: Int, share: Int }
 

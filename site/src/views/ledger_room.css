@@ -1,5 +1,6 @@
 .blank { justify-items: center; padding-block: 3rem; text-align: center; }
 .blank p { max-width: 30rem; font-size: 1rem; }
+.blank strong { white-space: nowrap; }
 
 .scores-card { container-type: inline-size; }
 .scores { display: grid; grid-auto-flow: column; grid-auto-columns: minmax(0, 3.5rem); margin-top: 2rem; font-size: 0.72rem; line-height: 1; }

@@ -1,10 +1,11 @@
 // The ledger's latest entries: a chart of their scores, and how the player does at each shape.
 import fields
+import icons { Icon }
 import extra/data_table
 import widgets/dialog
 import ../game
-import ../rules/ledger { Entry, Standing }
-import ../rules/market { round_count }
+import ../rules/ledger { Entry, Standing, Way }
+import ../rules/market { MarketKind, round_count }
 import ../rules/shape { Form }
 import ./words
 
@@ -14,9 +15,7 @@ pub view LedgerRoom(entries: [Entry]) {
   if entries.is_empty() {
     <section class="card chart-card blank">
       <h2>"Your ledger is empty"</h2>
-      <p class="muted">
-        "To fill it, finish a day at a wholesale market, which the Wholesale button begins. Your first score at each one is entered here, so you can see whether your eye improves."
-      </p>
+      <Directions way={game.way_to_fill} kind={game.today.kind}/>
     </section>
   } else {
     <div class="workspace">
@@ -24,6 +23,40 @@ pub view LedgerRoom(entries: [Entry]) {
       <Shapes standings={Form.all.filter_map(form => ledger.standing_at(form, entries))}/>
     </div>
   }
+}
+
+// The controls that are named here are in the header, which has a Wholesale button only at a street
+// market.
+view Directions(way: Way, kind: MarketKind) {
+  if way == :none_left {
+    <p class="muted">
+      "You've finished every wholesale market, and only a first finish is entered, so there's none left to fill it."
+    </p>
+    return
+  }
+
+  <p class="muted">
+    "To fill it, finish a day at a wholesale market. "
+    if way == :play_on {
+      "You're at one now, so go to " <strong>"Market stall"</strong> " and play it to the end."
+    } else {
+      if kind == :street {
+        "Press " <strong>"Wholesale"</strong>
+      } else {
+        "You've finished this one already, so press " <NewMarket/>
+      }
+      if way == :draw_twice { " and then " <NewMarket/> }
+      " at the top of the page. Then go to " <strong>"Market stall"</strong> " and play that day."
+    }
+  </p>
+  <p class="muted">
+    "Your first score at each wholesale market is entered here, so you can see whether your eye improves."
+  </p>
+}
+
+// That button shows only its icon.
+view NewMarket() {
+  <strong>"New market " <Icon name={icons.refresh_cw}/></strong>
 }
 
 view Scores(entries: [Entry]) {

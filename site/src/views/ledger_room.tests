@@ -468,12 +468,14 @@ fn follow_directions(tab: BrowserTab) {
   }
 }
 
+fn todays_number(tab: BrowserTab) -> MarketNumber {
+  number = market_name(tab).strip_prefix("Wholesale ")?.to_int()
+  MarketNumber(number else panic("it's a street market"))
+}
+
 // Plays what's left of a wholesale day exactly, and returns its number.
 fn play_to_the_end(tab: BrowserTab) -> MarketNumber {
-  number = MarketNumber(
-    market_name(tab).strip_prefix("Wholesale ")?.to_int() else panic("it's a street market")
-  )
-
+  number = todays_number(tab)
   guesses = guesses_at(number)
   while not tab.is_visible("Closing time") {
     if tab.is_visible("Count them") {
@@ -544,9 +546,15 @@ test "at any stage of any day, the directions fill the ledger as long as a marke
   set_time_limit(120s)
   tab = open_at(each(MarketKind.all), each(Stage.all))
   tab.store(:local, "set-aside", set_aside_for(each(Left.all)))
-  if read_ledger(tab) != nothing { tab.store(:local, "ledger", "oranges") }
+  if read_ledger(tab) != nothing { tab.store(:local, "ledger", none) }
 
   follow_directions(tab)
+
+  // The tests above play a whole day from here, which is slow.
+  if tab.is_visible("Show the first stack") {
+    store_nine(tab, todays_number(tab), outcomes_at(todays_number(tab)))
+  }
+
   number = play_to_the_end(tab)
   shown = read_ledger(tab)
   expect shown.numbers == ["{number}"] and shown.scores == ["1000"]
