@@ -22,6 +22,20 @@ import zlib
 WHOLESALE_7 = [175, 140, 455, 35, 842, 902, 174, 415, 50, 506]
 WHOLESALE_8 = [165, 35, 80, 91, 56, 203, 834, 836, 247, 93]
 
+# Forced colors paint over backgrounds. This names each thing on the page that's nothing but one, and
+# that has come out the color of the page.
+LOST_MARKS = """(() => {
+  const page = getComputedStyle(document.body).backgroundColor
+  const isLost = style =>
+    style.backgroundColor == page && style.borderWidth == "0px"
+      && parseFloat(style.width) * parseFloat(style.height) > 1
+  return [...document.querySelectorAll("body :not(svg, svg *, input)")]
+    .filter(it => it.checkVisibility())
+    .flatMap(it => ["::before", "::after", ...(it.matches(":empty") ? [""] : [])]
+      .filter(part => isLost(getComputedStyle(it, part)))
+      .map(part => `<${it.localName} class="${it.className}">${part}`))
+})()"""
+
 
 class Tab:
     def __init__(self, requests, replies):
@@ -64,9 +78,9 @@ class Tab:
         self.evaluate(f"{button}.click()")
 
     # Less motion skips each count, and draws a bar at its full height at once.
-    def set_theme(self, theme, is_forced):
+    def force_colors(self, theme):
         features = {
-            "forced-colors": "active" if is_forced else "none",
+            "forced-colors": "active",
             "prefers-color-scheme": theme,
             "prefers-reduced-motion": "reduce",
         }
@@ -127,11 +141,18 @@ class Site(http.server.SimpleHTTPRequestHandler):
         pass
 
 
+def lost_marks(tab):
+    return [f"{mark} can't be seen" for mark in tab.evaluate(LOST_MARKS)]
+
+
 def finish(tab, url, guesses):
+    """Plays a whole day, and gives the faults of each screen on the way."""
     tab.visit(url)
     for i, guess in enumerate(guesses):
+        yield from lost_marks(tab)
         tab.click("Next stack" if i else "Show the first stack")
         tab.wait_for("document.activeElement.matches('form input')")
+        yield from lost_marks(tab)
         tab.call("Input.insertText", text=str(guess))
         tab.click("Count them")
     tab.click("See your day")
@@ -163,12 +184,15 @@ def column_faults(tab):
 
 
 def faults_in(tab, origin, theme):
-    tab.set_theme(theme, is_forced=True)
-    finish(tab, f"{origin}/?wholesale=7", WHOLESALE_7)
-    finish(tab, f"{origin}/?wholesale=8", [2 * count for count in WHOLESALE_8])
+    tab.force_colors(theme)
+    yield from finish(tab, f"{origin}/?wholesale=7", WHOLESALE_7)
+    yield from finish(tab, f"{origin}/?wholesale=8", [2 * count for count in WHOLESALE_8])
     assert tab.evaluate("matchMedia('(forced-colors: active)').matches")
     yield from legend_faults(tab)
     yield from column_faults(tab)
+    for button in ("Market stall", "Back room", "Ledger", "Start afresh"):
+        tab.click(button)
+        yield from lost_marks(tab)
 
 
 def main():
@@ -189,7 +213,7 @@ def main():
     for theme in ("light", "dark"):
         with open_tab(chromium) as tab:
             found = faults_in(tab, f"http://127.0.0.1:{server.server_port}", theme)
-            faults += [f"In the {theme} theme, {fault}." for fault in found]
+            faults += [f"In the {theme} theme, {fault}." for fault in dict.fromkeys(found)]
     print("\n".join(faults) or "The charts can be read in high contrast, both light and dark.")
     return 1 if faults else 0
 
