@@ -19,7 +19,7 @@ It's written in Stet, whose pages are experimental, and it has only been tried i
 
     stet run --watch    # serves it at http://127.0.0.1:8080
     stet test           # some of the tests need Chromium
-    stet test --scripts # also deals all 9,999 markets of each kind
+    stet test --scripts # also deals all 9,999 markets of each kind, and tries high contrast
     stet prove
     stet release        # writes the site to site/dist
 
@@ -77,6 +77,8 @@ The game's rules below are proved too, with two gaps that they share.
 - An empty ledger's advice is to play on just when today is a wholesale day that isn't set aside, and is either still to be entered or entered and finished. It advises a single draw only if that can't give a replay, and finds no market left only if none is. Its words, and the buttons that they name, are only tested.
 
 The rest is only tested. That includes the shapes themselves, the five seconds, and all that the page shows: the stack, its count, the chart, the verdict's words, the receipt and the ledger. A guess's range, and a saved day's, are checked as the page runs. The tests add up the five seconds across many questions and visits to the back room, but their browser draws a frame at every step. That the time between frames is counted too was only measured by hand.
+
+A page test can't turn on high contrast, so `test/high_contrast.py` drives Chromium itself, with Python 3.10 or later. In emulated forced colors, both light and dark, it plays two days and reads the colors of the legend's marks, the bars and the ledger's columns from the screen. No real Windows theme has been tried.
 
 ## Where the brief was silent
 

@@ -23,5 +23,7 @@ rect { fill: var(--ink); }
 
 .legend { display: flex; flex-wrap: wrap; justify-content: center; gap: 0 0.9rem; margin: 0; padding: 0; list-style: none; font-size: 0.78rem; }
 .legend li { display: flex; align-items: center; gap: 0.3rem; margin: 0; }
-.legend li::before { content: ""; width: 0.7em; height: 0.7em; background: var(--ink); }
+
+/* A contrast theme leaves the chart's own colors alone, so the marks have to keep theirs. */
+.legend li::before { content: ""; width: 0.7em; height: 0.7em; background: var(--ink); forced-color-adjust: none; }
 .legend .guessed::before { border-radius: 50%; background: var(--foreground); }

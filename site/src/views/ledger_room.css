@@ -11,6 +11,11 @@
 .column { width: 70%; background: #ff9a1a; }
 .entry-score { font-weight: 700; }
 
+/* A contrast theme paints over any background that isn't in one of its own colors. */
+@media (forced-colors: active) {
+  .column { background: CanvasText; }
+}
+
 /* Where the columns are too narrow for four digits, the figures stand on end. */
 @container (max-width: 36rem) {
   .scores:has(> :nth-child(9)) span { writing-mode: vertical-rl; rotate: 180deg; }
