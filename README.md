@@ -15,6 +15,13 @@ A guessing game in a web page. A grocer's stack of oranges shows for five second
 
 **The score takes the player on trust,** in two ways. The back room stays open during a guess, and it can build and count many of the market's stacks. And a market that's replayed, with its answers known, is scored like any other, so it can set the best score. It never changes the ledger, but a market that was left before its tenth guess can be begun again, and that finish is its first.
 
+**It has some known limits.**
+
+- A save that can't be read is passed over without a word.
+- A guess that's refused isn't told the range, which is 1 to 9999.
+- Very large text can push "Your guess" off a phone's screen.
+- A double click on Wholesale counts as two clicks, so it can end at another street market.
+
 It's written in Stet, whose pages are experimental, and it has only been tried in Chromium. It needs Node 22.15 or later.
 
     stet run --watch    # serves it at http://127.0.0.1:8080
@@ -74,9 +81,9 @@ The game's rules below are proved too, with two gaps that they share.
 - Start afresh never goes ahead without a yes to a question. That it's the right question, and that nothing else sets days aside or brings them back, is only tested.
 - Each shape's figures are the number of its stacks in the listed entries, and their median points and share. The shapes that are named are just those with the lowest median points, unless all tie. That each guess is filed under its own shape, with its own points and share, is only tested.
 - A new wholesale market is drawn from all the numbers that are neither in the ledger nor set aside, or from all the numbers if that leaves none. Today's is always left out. So while there's another to finish, a drawn market's entry would be listed.
-- An empty ledger's advice is to play on just when today is a wholesale day that isn't set aside, and is either still to be entered or entered and finished. It advises a single draw only if that can't give a replay, and finds no market left only if none is. Its words, and the buttons that they name, are only tested.
+- An empty ledger tells you to play on just when today's wholesale market isn't set aside, and its day is either unfinished and not yet entered, or finished and entered. It sends you to draw once only if that can't give a replay, and twice only if today's number is the last one left. It says that none is left only if that's so. Its words, and the buttons that they name, are only tested.
 
-The rest is only tested. That includes the shapes themselves, the five seconds, and all that the page shows: the stack, its count, the chart, the verdict's words, the receipt and the ledger. A guess's range, and a saved day's, are checked as the page runs. The tests add up the five seconds across many questions and visits to the back room, but their browser draws a frame at every step. That the time between frames is counted too was only measured by hand.
+The rest is only tested. That includes the shapes themselves, the five seconds, and all that the page shows: the stack, its count, the chart, the verdict's words, the receipt and the ledger. A guess's range, and a saved day's, are checked as the page runs. The tests add up the five seconds across many questions and visits to the back room, but their browser draws a frame at every step. That the time between frames is counted too was only measured by hand. That the stack stays in sight is tested with a keyboard, in windows from 320 pixels wide and 180 high. A phone's own keyboard hasn't been tried.
 
 A page test can't turn on high contrast, so `test/high_contrast.py` drives Chromium itself, with Python 3.10 or later. In emulated forced colors, both light and dark, it plays two days and reads the colors of the legend's marks, the bars and the ledger's columns from the screen. No real Windows theme has been tried.
 
