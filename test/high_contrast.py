@@ -156,6 +156,7 @@ def finish(tab, url, guesses):
         tab.call("Input.insertText", text=str(guess))
         tab.click("Count them")
     tab.click("See your day")
+    tab.wait_for("document.querySelector('.receipt')")
 
 
 def stands_out(color, background):

@@ -142,15 +142,16 @@ pub proof fn draw_is_not_wasted(
   }
 }
 
-// Whether entering this day would put it at the end of the entries that are shown.
+// Whether entering this day would put it at the end of the entries that are shown. Only the lemma
+// above calls it, but a spec function can't call `enter`.
 fn Ledger.is_filled_by(self, aside: SetAside, day: Day) -> Bool {
   var later = self
   later.enter(day)
   not @has(day.market().number) and later.latest(aside, none).last()?.number == day.market().number
 }
 
-// How the player can fill a ledger that shows nothing. A draw leaves out today's number, so it takes
-// two if that's the only one left.
+// How the player can fill a ledger that shows nothing. A draw leaves out today's number, so it
+// takes two if that's the only one left.
 pub type Way = play_on | draw | draw_twice | none_left
 
 pub fn Ledger.way_to_fill(self, aside: SetAside, day: Day) -> Way {
