@@ -22,6 +22,21 @@ test "the figures, the picture and the chart follow the controls" {
   expect figures(tab)[2] == "21" and tab.count(css(".orange")) == 21
 }
 
+test "corner steps are laid out with their sums, and the chart marks their size and has no guesses" {
+  tab = open_game()
+  tab.click("Back room")
+  tab.type("Shape", "Corner steps")
+  tab.type("Rows", "7")
+  tab.type("Take the stack apart", "100")
+  expect figures(tab) == ["49", "35", "84"]
+  expect tab.texts(css(".layer-total")).reversed() == ["1", "9", "25", "49"]
+  expect tab.texts(css(".working")).reversed() == ["1 × 1", "3 × 3", "5 × 5", "7 × 7"]
+
+  expect tab.texts(css(".chart .name")).join(" ") == "3 4 5 6 7 8 9 10 11 12"
+  expect tab.texts(css(".chart .name.current")) == ["7"] and tab.count(css(".chart .points")) == 0
+  expect tab.texts(css(".legend li")) == ["In view: the skin", "Hidden: the inside"]
+}
+
 test "every shape can be built at its smallest, with the most sold" {
   tab = open_game()
   tab.click("Back room")

@@ -39,6 +39,19 @@ test "the day ends with a receipt, a score and a challenge to copy" {
   expect copied.ends_with("/?market=7")
 }
 
+test "sorting the receipt by its points leaves the chart as it was" {
+  set_time_limit(120s)
+  tab = open_game()
+  helpers.finish(tab, guesses)
+  tab.click(role(:button, "Points"))
+  expect tab.texts(css("tbody td:last-child")).join(" ") == "20 25 33 50 50 50 50 90 100 100"
+  expect tab.texts(css("tbody tr:first-child td:first-child")) == ["7"]
+  expect tab.texts(css(".chart .points")).join(" ") == "100 50 50 100 50 25 20 33 50 90"
+
+  tab.click("Challenge a friend")
+  expect tab.is_visible("Copied your score, and a link to the same ten stacks.")
+}
+
 test "a worse day doesn't replace the best score" {
   set_time_limit(120s)
   tab = open_game()

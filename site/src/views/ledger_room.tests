@@ -55,6 +55,38 @@ test "an empty ledger says how to fill it, and an exact day names no shape" {
   }
 }
 
+test "a day of guessing 1 has shares below zero, and three shapes tie for the fewest points" {
+  set_time_limit(120s)
+  tab = open_game("/?wholesale=7")
+  finish(tab, List.filled(10, 1))
+  expect figures(tab) == ["4 / 1000", "4"]
+  expect read_ledger(tab) == Shown {
+    numbers: ["7"],
+    scores: ["4"],
+    shapes: ["2 0 -41%", "2 1 -149%", "2 0 -38%", "2 0 -79%", "2 1 -78%"],
+    fooling: ["Fool you most: Square pyramid, Long ridge and Corner steps"],
+  }
+
+  tab.click("Ledger")
+  expect tab.texts(css("tbody td:first-child"))
+    == ["Square pyramid", "Triangular pyramid", "Long ridge", "Corner steps", "Corner wedge"]
+}
+
+test "with reduced motion there's no count to wait for, so a day shows at its tenth guess" {
+  set_time_limit(120s)
+  tab = open_game("/?wholesale=7")
+  tab.set_reduced_motion(true)
+  for number in guesses_at(7) {
+    tab.click(css(".panel .primary"))
+    guess(tab, number)
+  }
+
+  shown = read_ledger(tab)
+  expect shown.numbers == ["7"] and shown.scores == ["1000"]
+  expect tab.texts(css(".result")) == ["Exactly right! +100 points"]
+  expect tab.texts(css(".panel button")) == ["See your day"]
+}
+
 // Wholesale 7's ridges show 60 of 175 and 187 of 902, so double allows for 252% and 226%.
 test "a day shows after its last count, and stays as it is through reloads and a replay" {
   set_time_limit(120s)
@@ -558,6 +590,21 @@ test "at any stage of any day, the directions fill the ledger as long as a marke
   number = play_to_the_end(tab)
   shown = read_ledger(tab)
   expect shown.numbers == ["{number}"] and shown.scores == ["1000"]
+}
+
+test "when only today's number is left, the directions take two draws to reach it" {
+  tab = open_game()
+  tab.store(:local, "set-aside", helpers.all_set_aside_but([7]))
+  tab.click("Ledger")
+
+  // The button's icon stands between two spaces.
+  directions = tab.texts(css(".blank p"))[0].words().list().join(" ")
+  expect directions.contains("Press Wholesale and then New market at the top of the page.")
+
+  tab.click(role(:button, "Wholesale"))
+  expect todays_number(tab) != 7
+  tab.click(role(:button, "New market"))
+  expect market_name(tab) == "Wholesale 7"
 }
 
 test "when no market is left, the empty ledger says so, and names nothing to press" {
