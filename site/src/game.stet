@@ -1,25 +1,13 @@
 // The state of the game, and the moves that change it.
-import json { Json }
 import storage
-import ./rules/day { Day, Guess, Outcome }
+import ./rules/day { Day, Guess }
 import ./rules/ledger { Ledger, SetAside }
 import ./rules/market { Market, MarketKind, MarketNumber }
+import ./rules/saved { Saved }
 import ./rules/shape { Shape }
 import ./rules/stack { Stack }
 import ./scene/exhibit { Exhibit }
 import ./scene/timeline
-
-// Each best is the most points that a whole day of that kind has earned. A day `is_replay` if its
-// market was in the ledger already when its latest guess was made.
-data Saved { day: Day, street_best: Int = 0, wholesale_best: Int = 0, is_replay: Bool = false }
-Saved is Json { street_best as "best" }
-
-fn Saved.best_at(self, kind: MarketKind) -> Int {
-  match kind {
-    :street => @street_best
-    :wholesale => @wholesale_best
-  }
-}
 
 // This is the market for someone who has nothing saved.
 var first_market = Market { kind: :street, number: random_number() }
@@ -104,19 +92,6 @@ pub fn begin_day(next: Market, known: Day) {
   @saved.change(it => it.begin(next, known))
 }
 
-fn Saved.begin(edit self, next: Market, known: Day) {
-  // No day is lost except the one that the player knew of, and nor is a best score.
-  claim if old @day == known {
-    @day.market() == next and @day.outcomes.is_empty() and not @day.has_looked
-  } else {
-    @day == old @day
-  }
-
-  claim every kind: MarketKind { @best_at(kind) == (old self).best_at(kind) }
-
-  if @day == known { @day = Day(next) }
-}
-
 // Shows the next stack, or the day's results if there isn't one.
 pub fn go_on() {
   @step = if @saved.change(it => it.day.look()) { :looking } else { :waiting }
@@ -193,35 +168,6 @@ pub fn start_afresh() {
   enter_day()
   entered = @book.value
   @aside.change(it => it.add_all(entered))
-}
-
-// A guess is refused if another tab has moved on from the day that it was made in.
-fn Saved.record(edit self, known: Day, outcome: Outcome, was_entered: Bool) -> Bool {
-  claim result == (old @day == known and known.has_looked)
-  claim if result { @day.outcomes == known.outcomes + [outcome] } else { @day == old @day }
-
-  claim @day.market() == old @day.market()
-  claim @is_replay == if result { was_entered } else { old @is_replay }
-
-  // Only a finished day can set a best score, for its own kind, and a worse one never lowers it.
-  claim every kind: MarketKind {
-    @best_at(kind)
-      == if result and @day.outcomes.size == market.round_count and kind == known.market().kind {
-        max((old self).best_at(kind), @day.points())
-      } else {
-        (old self).best_at(kind)
-      }
-  }
-
-  if @day != known or not @day.answer(outcome) { return false }
-  @is_replay = was_entered
-  if @day.round() is not none { return true }
-  match @day.market().kind {
-    :street => @street_best = max(@street_best, @day.points())
-    :wholesale => @wholesale_best = max(@wholesale_best, @day.points())
-  }
-
-  true
 }
 
 pub fn finish_count() {

@@ -5,6 +5,7 @@ import ./helpers {
   all_set_aside_but, answer, figures, finish, guess, guesses_at, is_marked_as_replay, market_name,
   open_game, outcomes_at, play, saved_entries, store_nine,
 }
+import ./rules/day { Outcome }
 
 with test_tabs
 
