@@ -1,7 +1,9 @@
 // The state of the game, and the moves that change it.
 import storage
 import ./rules/day { Day, Guess }
-import ./rules/ledger { Ledger, SetAside }
+import ./rules/directions
+import ./rules/draw
+import ./rules/ledger { History, Ledger, SetAside }
 import ./rules/market { Market, MarketKind, MarketNumber }
 import ./rules/saved { Saved }
 import ./rules/shape { Shape }
@@ -22,6 +24,8 @@ live book = storage.slot("ledger", Ledger())
 
 // This is saved apart from the ledger in turn, since an older page would drop it from there.
 live aside = storage.slot("set-aside", SetAside())
+
+live history = History { ledger: @book.value, aside: @aside.value }
 
 pub live is_replay = @saved.value.is_replay
 pub live day = @saved.value.day
@@ -65,10 +69,9 @@ pub live revealed = @day.outcomes[..@day.outcomes.size - if @phase == :counting 
 // Nor does a day show in the ledger until its last count has ended.
 live is_being_entered = @phase == :counting and @today.kind == :wholesale and not @is_replay
 
-pub live entries =
-  @book.value.latest(@aside.value, if @is_being_entered { @today.number } else { none })
+pub live entries = @history.latest(if @is_being_entered { @today.number } else { none })
 
-pub live way_to_fill = @book.value.way_to_fill(@aside.value, @day)
+pub live way_to_fill = directions.way_to_fill(@history, @day)
 
 fn random_number() -> MarketNumber { 1 + Random.below(9999) }
 
@@ -76,7 +79,7 @@ fn random_number() -> MarketNumber { 1 + Random.below(9999) }
 pub fn other_market(kind: MarketKind) -> Market {
   if kind == :wholesale {
     read_ledger_again()
-    numbers = @book.value.numbers_to_draw(@aside.value, @today.number)
+    numbers = draw.numbers_to_draw(@history, @today.number)
     return Market { kind, number: numbers[Random.below(numbers.size)] }
   }
 
@@ -131,8 +134,8 @@ pub fn make_guess(guess: Guess) {
   @seconds = if @phase == :looking { timeline.shutter_is_up } else { 0.0 }
 
   known = @day
-  was_entered = is_in_ledger(@today)
-  is_recorded = @saved.change(it => it.record(known, outcome, was_entered))
+  was_finished = has_finished(@today)
+  is_recorded = @saved.change(it => it.record(known, outcome, was_finished))
   enter_day()
   @step = if is_recorded { :counting } else { :waiting }
   if @step == :counting and Window.matches_media("(prefers-reduced-motion: reduce)") {
@@ -140,10 +143,10 @@ pub fn make_guess(guess: Guess) {
   }
 }
 
-fn is_in_ledger(place: Market) -> Bool {
-  if place.kind != :wholesale { return false }
+fn has_finished(market: Market) -> Bool {
+  if market.kind != :wholesale { return false }
   read_ledger_again()
-  @book.value.is_used(@aside.value, place.number)
+  @history.has_finished(market.number)
 }
 
 // A tab that was asleep may not have heard of another's entry, or of its fresh start.

@@ -2,7 +2,7 @@
 import json
 import test_tabs { BrowserTab, css, open_blank_tab, wait }
 import ./rules/day { Day, Outcome }
-import ./rules/ledger { Ledger, SetAside }
+import ./rules/ledger { History, Ledger, SetAside }
 import ./rules/market { Market, MarketNumber, round_count }
 import ./rules/shape { Form }
 import ./scene/exhibit { Exhibit }
@@ -72,7 +72,8 @@ pub fn store_nine(tab: BrowserTab, number: MarketNumber, outcomes: [Outcome]) {
 // The number and the score of each of the latest entries that have been saved, set aside or not.
 pub fn saved_entries(tab: BrowserTab) -> List<Text> {
   saved = json.decode<Ledger>(tab.stored(:local, "ledger") else return [])
-  saved.latest(SetAside(), none).map(entry => "{entry.number}: {entry.score()}")
+  History { ledger: saved, aside: SetAside() }.latest()
+    .map(entry => "{entry.number}: {entry.score()}")
 }
 
 // What's saved when every wholesale number is set aside, except for these.

@@ -4,9 +4,11 @@ import icons { Icon }
 import extra/data_table
 import widgets/dialog
 import ../game
-import ../rules/ledger { Entry, Standing, Way }
+import ../rules/directions { Way }
+import ../rules/ledger { Entry }
 import ../rules/market { MarketKind, round_count }
 import ../rules/shape { Form }
+import ../rules/standings { Standing, most_fooling, standing_at }
 import ./words
 
 const top_score = 100 * round_count
@@ -20,7 +22,7 @@ pub view LedgerRoom(entries: [Entry]) {
   } else {
     <div class="workspace">
       <Scores entries={entries}/>
-      <Shapes standings={Form.all.filter_map(form => ledger.standing_at(form, entries))}/>
+      <Shapes standings={Form.all.filter_map(form => standing_at(form, entries))}/>
     </div>
   }
 }
@@ -115,7 +117,7 @@ view Shapes(standings: [Standing]) {
   live table = data_table.table(@lines, line => line.shape, @columns)
 
   <section class="card chart-card shapes">
-    <h2 class="fooling">{words.fooled_by(ledger.most_fooling(standings).map(it => it.form))}</h2>
+    <h2 class="fooling">{words.fooled_by(most_fooling(standings).map(it => it.form))}</h2>
     <data_table.Table table={@table} label="Each shape, sold or whole" cards={false}>
       view cell(line, field) {
         if field == "share" { "{line.share}%" } else { {@table.cell_text(line, field)} }
