@@ -3,7 +3,8 @@ import widgets/dialog
 import widgets/tabs
 import widgets/toasts
 import widgets/tooltips
-import ./game
+import ./game/bookkeeping
+import ./game/today
 import ./invitation
 import ./views/back_room { BackRoom }
 import ./views/ledger_room { LedgerRoom }
@@ -11,7 +12,7 @@ import ./views/other_kind { OtherKind }
 import ./views/play { Play }
 
 // There's no undo, so no handler may start the ledger afresh without a yes.
-claim before game.start_afresh() { dialog.confirm returned true }
+claim before bookkeeping.start_afresh() { dialog.confirm returned true }
 
 table Room | title: Str {
   stall    | "Market stall"
@@ -46,7 +47,7 @@ view Page() {
         match @room {
           :stall => <Play/>
           :back => <BackRoom/>
-          :ledger => <LedgerRoom entries={game.entries}/>
+          :ledger => <LedgerRoom entries={bookkeeping.entries}/>
         }
       </tabs.Panel>
     </main>
@@ -58,12 +59,12 @@ view Page() {
 
 view MarketSwitch() {
   <div class="market-switch">
-    <span class="market-name muted">"{game.today.kind.title} {game.today.number}"</span>
+    <span class="market-name muted">"{today.market.kind.title} {today.market.number}"</span>
     <button
       class="ghost icon"
       aria-label="New market"
       data-tip="New market"
-      on.click={await invitation.go_to_new_market(game.today.kind)}
+      on.click={await invitation.go_to_new_market(today.market.kind)}
     >
       <Icon name={icons.refresh_cw}/>
     </button>

@@ -6,6 +6,9 @@ import ./helpers {
   open_game, outcomes_at, play, saved_entries, store_nine,
 }
 import ./rules/day { Outcome }
+import ./rules/ledger { Ledger }
+import ./rules/saved { Saved }
+import ./rules/shape { Form }
 
 with test_tabs
 
@@ -213,7 +216,7 @@ test "an old save loads as a street market's, and each kind keeps its own best s
 
   tab.visit("/?wholesale=7")
   expect saved_entries(tab) == []
-  finish(tab, guesses_at(7, doubled: shape.Form.all))
+  finish(tab, guesses_at(7, doubled: Form.all))
   expect figures(tab) == ["500 / 1000", "500"]
 
   tab.visit("/?wholesale=8")

@@ -3,7 +3,8 @@
 import browser
 import router
 import widgets/dialog
-import ./game
+import ./game/draws
+import ./game/today
 import ./rules/day { Day }
 import ./rules/market { Market, MarketKind, MarketNumber }
 import ./views/words
@@ -22,30 +23,30 @@ pub fn accept() {
 }
 
 pub fn go_to_new_market(kind: MarketKind) {
-  await go_to(game.other_market(kind), "Go to a new market?")
+  await go_to(draws.other_market(kind), "Go to a new market?")
 }
 
 // Another tab may move on while the question is open. It's then asked again, about the newer day.
 fn go_to(next: Market, question: Str) {
-  while game.today != next {
-    known = game.day
+  while today.market != next {
+    known = today.day
     if not await may_leave(question) { return }
-    game.begin_day(next, known)
+    today.begin(next, known)
   }
 }
 
 // Asks before a day is thrown away, from its first guess until its receipt shows.
 fn may_leave(question: Str) -> Bool {
-  if game.day.outcomes.is_empty() or game.is_closed { return true }
-  game.pause_look()
+  if today.day.outcomes.is_empty() or today.is_closed { return true }
+  today.pause_look()
   is_leaving = await dialog.confirm(
     question,
-    detail: "Your guesses at {words.name_of(game.today)} will be lost.",
+    detail: "Your guesses at {words.name_of(today.market)} will be lost.",
     accept: "Leave this market",
     decline: "Stay",
   )
 
-  if not is_leaving { game.resume_look() }
+  if not is_leaving { today.resume_look() }
   is_leaving
 }
 

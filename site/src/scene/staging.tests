@@ -2,7 +2,7 @@ import ../rules/market { Market }
 
 test "every orange stays on the stage and clear of the awning, all through a count" {
   // Between them, those wholesale markets have the tallest stack, the broadest and the largest.
-  place = each(
+  chosen = each(
     Market { kind: :street, number: 1 },
     Market { kind: :street, number: 2 },
     Market { kind: :wholesale, number: 2 },
@@ -10,7 +10,7 @@ test "every orange stays on the stage and clear of the awning, all through a cou
     Market { kind: :wholesale, number: 7514 },
   )
 
-  exhibit = Exhibit(place.stack_for(each(0..market.round_count)))
+  exhibit = Exhibit(chosen.stack_for(each(0..market.round_count)))
   for step in 0..=20 {
     now = timeline.count_length(exhibit.slices.size) * F64(step) / 20.0
     pose = timeline.pose_at(now, exhibit.slices.size)

@@ -1,6 +1,6 @@
 import test_tabs { BrowserTab, css, wait }
 import /test/legibility
-import ../game { Phase }
+import ../game/today { Phase }
 import ../helpers { figures, open_game }
 
 with test_tabs

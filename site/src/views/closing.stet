@@ -3,7 +3,7 @@ import fields
 import icons { Icon }
 import extra/data_table
 import widgets/toasts
-import ../game
+import ../game/today
 import ../invitation
 import ../rules/day { Outcome }
 import ../rules/market { round_count }
@@ -53,15 +53,15 @@ pub view Receipt(outcomes: [Outcome], is_replay: Bool) {
 }
 
 pub view Closing() {
-  live total = game.day.outcomes.sum(it => it.total())
-  live hidden = game.day.outcomes.sum(it => it.hidden)
+  live total = today.day.outcomes.sum(it => it.total())
+  live hidden = today.day.outcomes.sum(it => it.hidden)
 
   <h2>"Closing time"</h2>
   <dl class="figures">
     <div>
-      <dt>"Your score"</dt><dd>{game.day.points()} <small>" / {100 * round_count}"</small></dd>
+      <dt>"Your score"</dt><dd>{today.day.points()} <small>" / {100 * round_count}"</small></dd>
     </div>
-    <div><dt>"Your best"</dt><dd>{game.best}</dd></div>
+    <div><dt>"Your best"</dt><dd>{today.best}</dd></div>
   </dl>
   <p class="day-total muted">
     "Of the {@total.with_commas()} oranges on display today, {@hidden.with_commas()} were hidden."
@@ -70,7 +70,7 @@ pub view Closing() {
   // The buttons that begin a day are kept away from where See your day was, or a double click would
   // lose the receipt.
   <div class="choices">
-    <button class="primary" on.click={await invitation.go_to_new_market(game.today.kind)}>
+    <button class="primary" on.click={await invitation.go_to_new_market(today.market.kind)}>
       "Play again"
     </button>
     <OtherKind/>
@@ -82,7 +82,7 @@ pub view Closing() {
 }
 
 fn copy_challenge() {
-  challenge = invitation.challenge_for(game.day)
+  challenge = invitation.challenge_for(today.day)
   if await Clipboard.write(challenge) {
     toasts.show("Copied your score, and a link to the same ten stacks.", kind: :success)
   } else {

@@ -3,7 +3,8 @@ import fields
 import icons { Icon }
 import extra/data_table
 import widgets/dialog
-import ../game
+import ../game/bookkeeping
+import ../game/today
 import ../rules/directions { Way }
 import ../rules/ledger { Entry }
 import ../rules/market { MarketKind, round_count }
@@ -17,7 +18,7 @@ pub view LedgerRoom(entries: [Entry]) {
   if entries.is_empty() {
     <section class="card chart-card blank">
       <h2>"Your ledger is empty"</h2>
-      <Directions way={game.way_to_fill} kind={game.today.kind}/>
+      <Directions way={bookkeeping.way_to_fill} kind={today.market.kind}/>
     </section>
   } else {
     <div class="workspace">
@@ -94,7 +95,7 @@ fn ask_to_start_afresh() {
     is_destructive: true,
   )
 
-  if has_agreed { game.start_afresh() }
+  if has_agreed { bookkeeping.start_afresh() }
 }
 
 data Line { shape: Text, stacks: Int, points: Int, share: Int }

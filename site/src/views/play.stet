@@ -1,5 +1,8 @@
 // The game's screen: the stall, and the panel beside it.
-import ../game
+import ../game/clock
+import ../game/moves
+import ../game/on_show
+import ../game/today
 import ../scene/timeline { Pose }
 import ./closing { Receipt }
 import ./panel { Panel }
@@ -14,30 +17,30 @@ import ./words
 var percent_apart = 100
 
 task reset_slider {
-  restart on game.day
+  restart on today.day
 
   @percent_apart = 100
 }
 
 pub view Play() {
   task keep_time {
-    run while game.is_moving
+    run while today.is_moving
 
-    game.start_clock()
+    clock.start()
 
     // The time since the last frame counts too, or each break would add a frame to the look.
-    on_exit(() => game.tick())
+    on_exit(() => clock.tick())
     loop {
       _ = await Window.next_frame()
-      game.advance()
+      moves.advance()
     }
   }
 
   // On a small screen the player may have scrolled down to the chart, or their keyboard may have.
   // So may the focus, as it moves to the next button at the end of a count.
   task show_stall {
-    run while game.is_moving or game.phase == :counted
-    restart on game.phase
+    run while today.is_moving or today.phase == :counted
+    restart on today.phase
 
     await next_draw()
 
@@ -47,51 +50,53 @@ pub view Play() {
   }
 
   task show_field {
-    run while game.phase == :guessing
+    run while today.phase == :guessing
 
     await next_draw()
     Window.scroll_into_view("guess-form")
   }
 
-  <div class="workspace" class.closed={game.is_closed}>
-    if game.is_closed {
-      <Receipt outcomes={game.day.outcomes} is_replay={game.is_replay}/>
+  <div class="workspace" class.closed={today.is_closed}>
+    if today.is_closed {
+      <Receipt outcomes={today.day.outcomes} is_replay={today.is_replay}/>
     } else {
       <Stage/>
     }
-    <div class="sidebar"><Panel/><Progress kind={game.today.kind} outcomes={game.revealed}/></div>
+    <div class="sidebar">
+      <Panel/><Progress kind={today.market.kind} outcomes={today.revealed}/>
+    </div>
   </div>
 }
 
 view Stage() {
-  live title = words.title_of(game.exhibit.shape.form, game.exhibit.sold > 0)
-  live pose = match game.phase {
-    :counting => timeline.pose_at(game.seconds, game.exhibit.slices.size)
-    :counted => timeline.pose_by_percent(@percent_apart, game.exhibit.slices.size)
+  live title = words.title_of(on_show.exhibit.shape.form, on_show.exhibit.sold > 0)
+  live pose = match today.phase {
+    :counting => timeline.pose_at(clock.seconds, on_show.exhibit.slices.size)
+    :counted => timeline.pose_by_percent(@percent_apart, on_show.exhibit.slices.size)
     else => Pose {}
   }
 
-  live shutter = match game.phase {
-    :looking => timeline.shutter_in_look(game.seconds)
+  live shutter = match today.phase {
+    :looking => timeline.shutter_in_look(clock.seconds)
     :paused | :guessing => 1.0
-    :counting => timeline.shutter_in_count(game.seconds)
+    :counting => timeline.shutter_in_count(clock.seconds)
     else => 0.0
   }
 
-  live is_shut = game.phase is :paused | :guessing
-  live sign = if game.phase is :looking | :paused and game.seconds < 1.0 {
+  live is_shut = today.phase is :paused | :guessing
+  live sign = if today.phase is :looking | :paused and clock.seconds < 1.0 {
     "Ready?"
   } else {
     "How many?"
   }
 
   <div id="stage-top"></div>
-  <div id="stage" class="stage" class.pinned={game.phase == :looking}>
+  <div id="stage" class="stage" class.pinned={today.phase == :looking}>
     <Stall label={if @is_shut { "The stall, with its shutter down" } else { "Oranges: {@title}" }}>
-      if not @is_shut { <Pile exhibit={game.exhibit} pose={@pose}/> }
-      if game.phase == :looking { <Countdown left={timeline.look_left(game.seconds)}/> }
+      if not @is_shut { <Pile exhibit={on_show.exhibit} pose={@pose}/> }
+      if today.phase == :looking { <Countdown left={timeline.look_left(clock.seconds)}/> }
       if @shutter > 0.0 { <Shutter closed={@shutter} sign={@sign}/> }
     </Stall>
-    if game.phase == :counted { <Scrubber percent={edit @percent_apart}/> }
+    if today.phase == :counted { <Scrubber percent={edit @percent_apart}/> }
   </div>
 }
