@@ -1,4 +1,4 @@
-import test_tabs { BrowserTab, css, open_blank_tab, open_tab, role, wait }
+import test_tabs { BrowserTab, css, open_tab, role, wait }
 import ./helpers { answer, figures, guess, open_game, play }
 
 with test_tabs
@@ -90,10 +90,7 @@ test "a day can be played from the keyboard alone" {
 }
 
 test "on a touch screen the keyboard stays away until the look is over" {
-  tab = open_blank_tab()
-  tab.add_touch_screen()
-  tab.set_frame_rate(5)
-  tab.visit("/")
+  tab = open_game("/", has_touch_screen: true)
   tab.tap("Show the first stack")
   wait(2s)
   expect not tab.is_focused("How many oranges?")

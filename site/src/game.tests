@@ -2,8 +2,9 @@ import json
 import random
 import test_tabs { BrowserTab, css, open_tab, role, wait }
 import ./helpers {
-  all_set_aside_but, answer, figures, finish, guess, guesses_at, is_marked_as_replay, market_name,
-  open_game, outcomes_at, play, saved_entries, store_nine,
+  all_set_aside_but, answer, day_of, figures, finish, guess, guesses_at, is_marked_as_replay,
+  jump_to, market_name, old_guesses, old_save, open_game, open_old_save, outcomes_at, play,
+  saved_entries, store_day, wholesale,
 }
 import ./rules/day { Outcome }
 import ./rules/ledger { Ledger }
@@ -211,7 +212,7 @@ test "a new market begins even if what's saved was erased or spoiled while the t
 
 test "an old save loads as a street market's, and each kind keeps its own best score" {
   set_time_limit(120s)
-  tab = helpers.open_old_save()
+  tab = open_old_save()
   expect tab.is_visible("Market 7") and figures(tab) == ["592 / 1000", "592"]
 
   tab.visit("/?wholesale=7")
@@ -224,21 +225,15 @@ test "an old save loads as a street market's, and each kind keeps its own best s
   expect figures(tab) == ["1000 / 1000", "1000"]
 
   tab.visit("/?market=7")
-  finish(tab, helpers.old_guesses)
+  finish(tab, old_guesses)
   expect figures(tab) == ["592 / 1000", "592"]
   expect saved_entries(tab) == ["7: 500", "8: 1000"] and not is_marked_as_replay(tab)
 }
 
-// The tenth stack of wholesale 7 holds 506, and the first nine have been guessed exactly.
-fn open_tenth_look() -> BrowserTab {
-  tab = open_game("/")
-  store_nine(tab, 7, outcomes_at(7))
-  tab.click("Show stack 10")
-  tab
-}
-
+// The tenth stack of wholesale 7 holds 506.
 test "a wholesale day is entered at its tenth guess, even if its count is cut short" {
-  tab = open_tenth_look()
+  tab = open_game("/")
+  jump_to(tab, wholesale(7), 10)
   expect saved_entries(tab) == []
   guess(tab, 253)
   expect saved_entries(tab) == ["7: 950"]
@@ -247,10 +242,10 @@ test "a wholesale day is entered at its tenth guess, even if its count is cut sh
 }
 
 test "a replay isn't entered and says so, even if its guesses are the same" {
-  tab = open_tenth_look()
+  tab = open_game("/")
+  jump_to(tab, wholesale(7), 10)
   answer(tab, 253)
-  store_nine(tab, 7, outcomes_at(7))
-  tab.click("Show stack 10")
+  jump_to(tab, wholesale(7), 10)
   answer(tab, each(253, 506))
   tab.click("See your day")
   expect saved_entries(tab) == ["7: 950"] and is_marked_as_replay(tab)
@@ -258,14 +253,12 @@ test "a replay isn't entered and says so, even if its guesses are the same" {
 
 test "a tab that slept through a finish neither replaces its entry nor loses it" {
   elsewhere = open_tab("/", browser: "other")
-  store_nine(elsewhere, 7, outcomes_at(7))
-  elsewhere.click("Show stack 10")
+  jump_to(elsewhere, wholesale(7), 10)
   answer(elsewhere, 253)
 
   tab = open_game("/")
   (number, expected) = each((7, "7: 950"), (8, "7: 950, 8: 1000"))
-  store_nine(tab, number, outcomes_at(number))
-  tab.click("Show stack 10")
+  jump_to(tab, wholesale(number), 10)
   tab.store(:local, "ledger", elsewhere.stored(:local, "ledger"), is_heard: false)
   answer(tab, guesses_at(number)[9])
   tab.click("See your day")
@@ -273,14 +266,16 @@ test "a tab that slept through a finish neither replaces its entry nor loses it"
 }
 
 test "a tenth guess that's refused, since another tab has left that market, isn't entered" {
-  tab = open_tenth_look()
+  tab = open_game("/")
+  jump_to(tab, wholesale(7), 10)
   tab.store(:local, "day", `{"day":{"market":8,"outcomes":[],"has_looked":false}}`, is_heard: false)
   guess(tab, 506)
   expect market_name(tab) == "Market 8" and saved_entries(tab) == []
 }
 
 test "a day that was saved without its entry is entered at the next visit" {
-  tab = open_tenth_look()
+  tab = open_game("/")
+  jump_to(tab, wholesale(7), 10)
   answer(tab, 506)
   tab.store(:local, "ledger", none, is_heard: false)
   tab.visit(each("/", "/?wholesale=8"))
@@ -288,9 +283,10 @@ test "a day that was saved without its entry is entered at the next visit" {
 }
 
 test "the ledger outlasts a day that's spoiled, or saved by the older page" {
-  tab = open_tenth_look()
+  tab = open_game("/")
+  jump_to(tab, wholesale(7), 10)
   answer(tab, 506)
-  tab.store(:local, "day", each("oranges", helpers.old_save))
+  tab.store(:local, "day", each("oranges", old_save))
   tab.visit("/?market=8")
   play(tab, [30])
   expect saved_entries(tab) == ["7: 1000"]
@@ -299,9 +295,9 @@ test "the ledger outlasts a day that's spoiled, or saved by the older page" {
 test "a drawn wholesale number avoids every one in the ledger, however old" {
   set_time_limit(120s)
   var full = Ledger()
-  outcomes = outcomes_at(7)
+  outcomes = outcomes_at(wholesale(7))
   for number in 1..=9999 {
-    if number != 41 and number != 42 { full.enter(helpers.day_at(number, outcomes)) }
+    if number != 41 and number != 42 { full.enter(day_of(wholesale(number), outcomes)) }
   }
 
   tab = open_game("/?wholesale=41")
@@ -345,7 +341,8 @@ test "a draw avoids both what's set aside and what's been entered since the ledg
 }
 
 test "a tab that slept through a fresh start still avoids its numbers, and knows their replays" {
-  tab = open_tenth_look()
+  tab = open_game("/")
+  jump_to(tab, wholesale(7), 10)
   tab.store(:local, "set-aside", all_set_aside_but([4242]), is_heard: false)
   if each(false, true) {
     answer(tab, 506)
@@ -367,13 +364,11 @@ fn take_turn(tab: BrowserTab, turn: Turn, number: Int) {
 
   match turn {
     :replay => if tab.count(css("input[required]")) == 0 {
-      store_nine(tab, 1 + number % 4, List.filled(9, Outcome {
-        form: :ridge,
-        is_part_sold: false,
-        seen: 1,
-        hidden: 1,
-        guess: 1,
-      }))
+      store_day(
+        tab,
+        wholesale(1 + number % 4),
+        List.filled(9, Outcome { form: :ridge, is_part_sold: false, seen: 1, hidden: 1, guess: 1 }),
+      )
     }
     :reload => tab.reload()
     :walk_out => tab.visit("/?market={number}")

@@ -3,13 +3,14 @@ import json
 import test_tabs { BrowserTab, css, open_blank_tab, wait }
 import ./rules/day { Day, Outcome }
 import ./rules/ledger { History, Ledger, SetAside }
-import ./rules/market { Market, MarketNumber, round_count }
+import ./rules/market { Market, MarketNumber, Round, round_count }
 import ./rules/shape { Form }
 import ./scene/exhibit { Exhibit }
 
 // Few frames are drawn, which makes a long game quick.
-pub fn open_game(address: Str = "/?market=7") -> BrowserTab {
+pub fn open_game(address: Str = "/?market=7", has_touch_screen: Bool = false) -> BrowserTab {
   tab = open_blank_tab()
+  if has_touch_screen { tab.add_touch_screen() }
   tab.set_frame_rate(5)
   tab.visit(address)
   tab
@@ -40,33 +41,46 @@ pub fn finish(tab: BrowserTab, guesses: [Int]) {
   tab.click("See your day")
 }
 
-// How a day at that wholesale market goes for a player who's exact, except that they guess double
-// for these shapes.
-pub fn outcomes_at(number: MarketNumber, doubled: [Form] = []) -> List<Outcome> {
-  List.filled_by(round_count, round => {
-    stack = Market { kind: :wholesale, number }.stack_for(round)
-    Exhibit(stack)
-      .outcome_of(stack.oranges.size * if doubled.has(stack.shape.form) { 2 } else { 1 })
-  })
+pub fn wholesale(number: MarketNumber) -> Market { Market { kind: :wholesale, number } }
+
+// How a round goes for a player who's exact, except that they guess double for these shapes.
+pub fn outcome_at(market: Market, round: Round, doubled: [Form] = []) -> Outcome {
+  stack = market.stack_for(round)
+  Exhibit(stack).outcome_of(stack.oranges.size * if doubled.has(stack.shape.form) { 2 } else { 1 })
 }
 
+pub fn outcomes_at(market: Market, doubled: [Form] = []) -> List<Outcome> {
+  List.filled_by(round_count, round => outcome_at(market, round, doubled))
+}
+
+// That player's guesses at the wholesale market with this number.
 pub fn guesses_at(number: MarketNumber, doubled: [Form] = []) -> List<Int> {
-  outcomes_at(number, doubled).map(it => it.guess)
+  outcomes_at(wholesale(number), doubled).map(it => it.guess)
 }
 
-pub fn day_at(number: MarketNumber, outcomes: [Outcome]) -> Day {
-  var day = Day(Market { kind: :wholesale, number })
+pub fn day_of(market: Market, outcomes: [Outcome]) -> Day {
+  var day = Day(market)
   for outcome in outcomes { expect day.look() and day.answer(outcome) }
   day
 }
 
-// Saves a wholesale day that has had these guesses, which is quicker than playing them.
-pub fn store_day(tab: BrowserTab, number: MarketNumber, outcomes: [Outcome]) {
-  tab.store(:local, "day", `{"day":` + json.encode(day_at(number, outcomes)) + "}")
+// Saves a day that has had these guesses, which the page hears as another tab's doing.
+pub fn store_day(tab: BrowserTab, market: Market, outcomes: [Outcome]) {
+  tab.store(:local, "day", `{"day":` + json.encode(day_of(market, outcomes)) + "}")
 }
 
-pub fn store_nine(tab: BrowserTab, number: MarketNumber, outcomes: [Outcome]) {
-  store_day(tab, number, outcomes[..9])
+// Begins the look at a late stack, numbered as on the page. That player's earlier guesses are
+// saved, which is quicker than playing them.
+pub fn jump_to(tab: BrowserTab, market: Market, stack: Int, doubled: [Form] = []) {
+  store_day(tab, market, List.filled_by(stack - 1, round => outcome_at(market, round, doubled)))
+  tab.click("Show stack {stack}")
+}
+
+// Takes that player to the day's receipt, and plays only the last stack.
+pub fn jump_to_receipt(tab: BrowserTab, market: Market, doubled: [Form] = []) {
+  jump_to(tab, market, 10, doubled)
+  answer(tab, outcome_at(market, 9, doubled).guess)
+  tab.click("See your day")
 }
 
 // The number and the score of each of the latest entries that have been saved, set aside or not.

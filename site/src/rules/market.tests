@@ -1,11 +1,11 @@
 import ./count { count_of, layers_of }
 
-fn day_at(market: MarketNumber) -> List<Stack> {
+fn stacks_at(market: MarketNumber) -> List<Stack> {
   List.filled_by(round_count, round => street_stack_for(market, round))
 }
 
 test "a day has every kind of base, and only its later stacks are cornered or partly sold" {
-  day = day_at(each(1, 2, 500, 9999))
+  day = stacks_at(each(1, 2, 500, 9999))
   for form in Form.all { expect day.any(stack => stack.shape.form == form) }
   for stack in day[..4] {
     expect stack.gaps().is_empty() and not stack.shape.form.is_in_corner()
@@ -15,14 +15,14 @@ test "a day has every kind of base, and only its later stacks are cornered or pa
 }
 
 test "every stack hides some fruit, the first is small, and the last is mostly hidden" {
-  counts = day_at(each(3, 77, 4242)).map(stack => count_of(layers_of(stack)))
+  counts = stacks_at(each(3, 77, 4242)).map(stack => count_of(layers_of(stack)))
   expect counts.all(count => count.hidden > 0)
   expect counts[0].total() <= 55
   expect counts[9].hidden > 2 * counts[9].seen
 }
 
 test "a market's number decides its stacks" {
-  sizes = day_at(12).map(stack => stack.oranges.size)
-  expect day_at(12).map(stack => stack.oranges.size) == sizes
-  expect day_at(13).map(stack => stack.oranges.size) != sizes
+  sizes = stacks_at(12).map(stack => stack.oranges.size)
+  expect stacks_at(12).map(stack => stack.oranges.size) == sizes
+  expect stacks_at(13).map(stack => stack.oranges.size) != sizes
 }

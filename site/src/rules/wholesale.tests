@@ -1,10 +1,10 @@
-fn day_at(number: MarketNumber) -> List<Stack> {
+fn stacks_at(number: MarketNumber) -> List<Stack> {
   List.filled_by(round_count, round => stack_for(number, round))
 }
 
 // test/every_market.stet checks the same of all the others.
 test "a wholesale day keeps its limits" {
-  day = day_at(each(1, 7, 9999))
+  day = stacks_at(each(1, 7, 9999))
   for form in Form.all { expect day.count(stack => stack.shape.form == form) == 2 }
   for stack in day[..4] {
     expect stack.gaps().is_empty() and not stack.shape.form.is_in_corner()
@@ -23,7 +23,8 @@ test "a wholesale day keeps its limits" {
 
 test "a lot's size is that of the stack that's built from it" {
   number = each(2, 3)
-  expect lots_for(number).map(lot => lot.size()) == day_at(number).map(stack => stack.oranges.size)
+  expect lots_for(number).map(lot => lot.size())
+    == stacks_at(number).map(stack => stack.oranges.size)
 }
 
 test is_varied {

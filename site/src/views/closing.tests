@@ -1,5 +1,7 @@
 import test_tabs { BoundingBox, BrowserTab, css, role, wait }
-import ../helpers { answer, figures, open_game, play }
+import ../helpers {
+  figures, finish, open_game, open_old_save, outcomes_at, play, store_day, wholesale,
+}
 
 with test_tabs
 
@@ -42,7 +44,7 @@ test "the day ends with a receipt, a score and a challenge to copy" {
 test "sorting the receipt by its points leaves the chart as it was" {
   set_time_limit(120s)
   tab = open_game()
-  helpers.finish(tab, guesses)
+  finish(tab, guesses)
   tab.click(role(:button, "Points"))
   expect tab.texts(css("tbody td:last-child")).join(" ") == "20 25 33 50 50 50 50 90 100 100"
   expect tab.texts(css("tbody tr:first-child td:first-child")) == ["7"]
@@ -55,8 +57,7 @@ test "sorting the receipt by its points leaves the chart as it was" {
 test "a worse day doesn't replace the best score" {
   set_time_limit(120s)
   tab = open_game()
-  play(tab, guesses)
-  tab.click("See your day")
+  finish(tab, guesses)
   tab.click("Play again")
   expect tab.count(css(".bar")) == 0
 
@@ -80,8 +81,7 @@ fn cut_off(tab: BrowserTab) -> F64 {
 test "the receipt's points aren't cut off on a short laptop" {
   set_time_limit(120s)
   tab = open_game()
-  play(tab, guesses)
-  tab.click("See your day")
+  finish(tab, guesses)
   tab.resize(1366, 595)
   expect cut_off(tab) < 1.0
 }
@@ -89,8 +89,7 @@ test "the receipt's points aren't cut off on a short laptop" {
 test "the whole receipt is in sight at every width, from a small phone's up" {
   set_time_limit(120s)
   tab = open_game()
-  play(tab, [30, 9999, 230, 220, 143, 77, 111, 205, 984, 600])
-  tab.click("See your day")
+  finish(tab, [30, 9999, 230, 220, 143, 77, 111, 205, 984, 600])
   for width in 320..=1400 by 12 {
     tab.resize(width, 900)
     expect cut_off(tab) < 1.0 and not tab.overflows_horizontally(css("html"))
@@ -100,7 +99,7 @@ test "the whole receipt is in sight at every width, from a small phone's up" {
 test "a wholesale receipt is in sight at every width too, and a wide one has a margin by its points" {
   set_time_limit(120s)
   tab = open_game("/?wholesale=7")
-  helpers.finish(tab, List.filled(10, 9999))
+  finish(tab, List.filled(10, 9999))
   for width in 320..=1400 by 12 {
     tab.resize(width, 900)
     expect cut_off(tab) < 1.0 and not tab.overflows_horizontally(css("html"))
@@ -118,9 +117,9 @@ fn are_level(a: F64, b: F64) -> Bool { (a - b).abs() < 1.0 }
 
 test "the three buttons at closing time make one block, as wide as the card's text, at any width" {
   set_time_limit(120s)
-  tab = helpers.open_old_save()
+  tab = open_old_save()
   other_kind = each("Wholesale", "Street market")
-  if other_kind == "Street market" { helpers.store_day(tab, 7, helpers.outcomes_at(7)) }
+  if other_kind == "Street market" { store_day(tab, wholesale(7), outcomes_at(wholesale(7))) }
   for width in 320..=1400 by 40 {
     tab.resize(width, 900)
     text = tab.bounding_box(css(".day-total"))

@@ -2,12 +2,12 @@ import json
 import random
 import test_tabs { BrowserTab, css, role, wait }
 import ../helpers {
-  answer, day_at, figures, finish, guess, guesses_at, is_marked_as_replay, market_name, open_game,
-  outcomes_at, play, store_nine,
+  all_set_aside_but, answer, day_of, figures, finish, guess, guesses_at, is_marked_as_replay,
+  jump_to, jump_to_receipt, market_name, open_game, open_old_save, outcome_at, outcomes_at, play,
+  saved_entries, store_day, wholesale,
 }
-import ../rules/day { Outcome }
 import ../rules/ledger { Ledger }
-import ../rules/market { MarketKind, MarketNumber }
+import ../rules/market { Market, MarketKind, MarketNumber }
 import ../rules/shape { Form }
 
 with test_tabs
@@ -33,16 +33,9 @@ fn read_ledger(tab: BrowserTab) -> Shown {
 const nothing = Shown { numbers: [], scores: [], shapes: [], fooling: [] }
 const no_shape = "No shape fools you more than another"
 
-fn finish_quickly(tab: BrowserTab, number: MarketNumber, outcomes: [Outcome]) {
-  store_nine(tab, number, outcomes)
-  tab.click("Show stack 10")
-  answer(tab, outcomes[9].guess)
-  tab.click("See your day")
-}
-
 test "an empty ledger says how to fill it, and an exact day names no shape" {
   set_time_limit(120s)
-  expect read_ledger(helpers.open_old_save()) == nothing
+  expect read_ledger(open_old_save()) == nothing
 
   tab = open_game("/?wholesale=7")
   expect read_ledger(tab) == nothing
@@ -137,11 +130,11 @@ test "a day shows after its last count, and stays as it is through reloads and a
 test "only the latest twenty entries show, but an older market still isn't entered again" {
   set_time_limit(120s)
   tab = open_game("/?wholesale=1")
-  finish(tab, outcomes_at(1).map(it => it.seen))
+  finish(tab, outcomes_at(wholesale(1)).map(it => it.seen))
   expect tab.texts(css(".verdict")) == ["You count the skin"]
   expect read_ledger(tab).shapes.count(row => row.ends_with(" 0%")) == 5
 
-  for number in 2..=21 { finish_quickly(tab, number, outcomes_at(number)) }
+  for number in 2..=21 { jump_to_receipt(tab, wholesale(number)) }
   latest = Shown {
     numbers: List.filled_by(20, i => "{i + 2}"),
     scores: List.filled(20, "1000"),
@@ -150,7 +143,7 @@ test "only the latest twenty entries show, but an older market still isn't enter
   }
 
   expect read_ledger(tab) == latest and not is_marked_as_replay(tab)
-  finish_quickly(tab, 1, outcomes_at(1))
+  jump_to_receipt(tab, wholesale(1))
   expect read_ledger(tab) == latest and is_marked_as_replay(tab)
 }
 
@@ -193,9 +186,9 @@ test "when nothing can be saved, the ledger lasts for the visit" {
 // The first scores 500, and the rest 1000.
 fn open_full_ledger() -> BrowserTab {
   var full = Ledger()
-  full.enter(day_at(9999, outcomes_at(7, doubled: Form.all)))
-  exact = outcomes_at(7)
-  for number in 9980..9999 { full.enter(day_at(number, exact)) }
+  full.enter(day_of(wholesale(9999), outcomes_at(wholesale(7), doubled: Form.all)))
+  exact = outcomes_at(wholesale(7))
+  for number in 9980..9999 { full.enter(day_of(wholesale(number), exact)) }
 
   tab = open_game()
   tab.store(:local, "ledger", json.encode(full))
@@ -311,7 +304,7 @@ test "starting afresh asks first, and then the ledger is empty and fills as a ne
 
 test "starting afresh in a look changes neither the day nor a best score" {
   set_time_limit(120s)
-  tab = helpers.open_old_save()
+  tab = open_old_save()
   tab.visit("/?wholesale=7")
   finish(tab, guesses_at(7))
   tab.visit("/?wholesale=8")
@@ -341,7 +334,7 @@ test "starting afresh in a look changes neither the day nor a best score" {
 // finished exactly.
 fn old_ledger(last: Int) -> Text {
   entries = List.filled_by(last, i => {
-    marks = outcomes_at(i + 1).map(it => `{"f":"` + it.form.name + `","p":100,"s":100}`)
+    marks = outcomes_at(wholesale(i + 1)).map(it => `{"f":"` + it.form.name + `","p":100,"s":100}`)
     "[{i + 1},[{marks.join(",")}]]"
   })
 
@@ -376,21 +369,20 @@ test "an old ledger loads, and when one tab starts it afresh the other follows" 
 
 test "a day that's been set aside stays out through a reload and a replay, and keeps its entry" {
   tab = open_game("/")
-  finish_quickly(tab, 7, outcomes_at(7, doubled: Form.all))
+  jump_to_receipt(tab, wholesale(7), doubled: Form.all)
   start_afresh(tab)
   tab.reload()
   expect read_ledger(tab) == nothing and not is_marked_as_replay(tab)
   expect figures(tab) == ["500 / 1000", "500"]
 
-  finish_quickly(tab, 7, outcomes_at(7))
+  jump_to_receipt(tab, wholesale(7))
   expect read_ledger(tab) == nothing and is_marked_as_replay(tab)
-  expect figures(tab) == ["1000 / 1000", "1000"] and helpers.saved_entries(tab) == ["7: 500"]
+  expect figures(tab) == ["1000 / 1000", "1000"] and saved_entries(tab) == ["7: 500"]
 }
 
 test "a fresh start takes in a day whose last count is going, but not one with a guess to come" {
   (first, second) = (open_old_ledger(1), open_game("/"))
-  store_nine(first, 7, outcomes_at(7))
-  first.click("Show stack 10")
+  jump_to(first, wholesale(7), 10)
   has_guessed = each(false, true)
   if has_guessed { guess(first, 506) }
   start_afresh(first)
@@ -409,12 +401,12 @@ test "a fresh start takes in a finish that the tab slept through, or whose entry
   if each(false, true) {
     tab.store(:local, "ledger", old_ledger(2), is_heard: false)
   } else {
-    helpers.store_day(tab, 2, outcomes_at(2))
+    store_day(tab, wholesale(2), outcomes_at(wholesale(2)))
   }
 
   agree(tab)
   tab.reload()
-  expect read_ledger(tab) == nothing and helpers.saved_entries(tab) == ["1: 1000", "2: 1000"]
+  expect read_ledger(tab) == nothing and saved_entries(tab) == ["1: 1000", "2: 1000"]
 }
 
 test "if another tab starts afresh while the question is open, neither answer undoes that" {
@@ -438,9 +430,9 @@ test "a ledger that's spoiled after a fresh start fills again, and still knows a
   start_afresh(tab)
   tab.store(:local, "ledger", "oranges")
   tab.reload()
-  finish_quickly(tab, 1, outcomes_at(1))
+  jump_to_receipt(tab, wholesale(1))
   expect is_marked_as_replay(tab)
-  finish_quickly(tab, 3, outcomes_at(3))
+  jump_to_receipt(tab, wholesale(3))
   expect read_ledger(tab).numbers == ["3"] and not is_marked_as_replay(tab)
 }
 
@@ -470,7 +462,7 @@ test "whatever two tabs do, both show just the first finishes since the last fre
         fresh_starts += 1
       }
       else => {
-        finish_quickly(tab, number, outcomes_at(number))
+        jump_to_receipt(tab, wholesale(number))
         if not finished.has(number) { page.push("{number}") }
         finished.add(number)
       }
@@ -551,16 +543,13 @@ test "the directions fill the ledger after a fresh start, from the receipt and f
 
 type Stage = opening | look | count | last_count | receipt
 
-// Takes market 7 of that kind as far as `stage`. A wholesale day's guesses are exact.
+// Takes market 7 of that kind as far as `stage`, with exact guesses.
 fn open_at(kind: MarketKind, stage: Stage) -> BrowserTab {
   tab = open_game("/?{kind.word}=7")
   if stage == :opening { return tab }
-  outcomes = outcomes_at(7)
-  guessed = if stage is :look | :count { 8 } else { 9 }
-  saved = json.encode(day_at(7, outcomes[..guessed])).replace("wholesale", kind.name)
-  tab.store(:local, "day", `{"day":` + saved + "}")
-  tab.click("Show stack {guessed + 1}")
-  if stage != :look { guess(tab, outcomes[guessed].guess) }
+  (market, stack) = (Market { kind, number: 7 }, if stage is :look | :count { 9 } else { 10 })
+  jump_to(tab, market, stack)
+  if stage != :look { guess(tab, outcome_at(market, stack - 1).guess) }
   if stage == :receipt { tab.reload() }
   tab
 }
@@ -570,8 +559,8 @@ type Left = every_number | all_but_todays | just_another | just_todays
 table set_aside_for(left: Left) -> Text {
   :every_number   => `{"numbers":[]}`
   :all_but_todays => `{"numbers":[7]}`
-  :just_another   => helpers.all_set_aside_but([4242])
-  :just_todays    => helpers.all_set_aside_but([7])
+  :just_another   => all_set_aside_but([4242])
+  :just_todays    => all_set_aside_but([7])
 }
 
 test "at any stage of any day, the directions fill the ledger as long as a market is left" {
@@ -583,9 +572,7 @@ test "at any stage of any day, the directions fill the ledger as long as a marke
   follow_directions(tab)
 
   // The tests above play a whole day from here, which is slow.
-  if tab.is_visible("Show the first stack") {
-    store_nine(tab, todays_number(tab), outcomes_at(todays_number(tab)))
-  }
+  if tab.is_visible("Show the first stack") { jump_to(tab, wholesale(todays_number(tab)), 10) }
 
   number = play_to_the_end(tab)
   shown = read_ledger(tab)
@@ -594,7 +581,7 @@ test "at any stage of any day, the directions fill the ledger as long as a marke
 
 test "when only today's number is left, the directions take two draws to reach it" {
   tab = open_game()
-  tab.store(:local, "set-aside", helpers.all_set_aside_but([7]))
+  tab.store(:local, "set-aside", all_set_aside_but([7]))
   tab.click("Ledger")
 
   // The button's icon stands between two spaces.
@@ -609,7 +596,7 @@ test "when only today's number is left, the directions take two draws to reach i
 
 test "when no market is left, the empty ledger says so, and names nothing to press" {
   tab = open_at(each(MarketKind.all), each(Stage.opening, Stage.receipt))
-  tab.store(:local, "set-aside", helpers.all_set_aside_but([]))
+  tab.store(:local, "set-aside", all_set_aside_but([]))
   tab.click("Ledger")
   expect tab.has_text(css(".blank"), "You've finished every wholesale market")
   expect not controls.any(control => tab.has_text(css(".blank"), control))

@@ -1,6 +1,6 @@
 import test_tabs { BoundingBox, css, wait }
 import /test/legibility
-import ../helpers { answer, figures, guess, number_in, open_game, play }
+import ../helpers { answer, figures, guess, jump_to, number_in, open_game, play, wholesale }
 import ../rules/market
 import ../rules/shape { Form }
 
@@ -168,11 +168,10 @@ test "once the layers are laid out, each one's total stands just under it" {
 // long sums under its layers.
 test "the largest counts can be read on a phone" {
   set_time_limit(120s)
-  (number, round, total) = each((7514, 5, 997), (2, 9, 680), (58, 4, 946), (3, 5, 473))
+  (number, stack, total) = each((7514, 6, 997), (2, 10, 680), (58, 5, 946), (3, 6, 473))
   tab = open_game("/")
   tab.resize(360, 640)
-  helpers.store_day(tab, number, helpers.outcomes_at(number)[..round])
-  tab.click("Show stack {round + 1}")
+  jump_to(tab, wholesale(number), stack)
   guess(tab, 9999)
   wait(10s)
   expect figures(tab)[2] == "{total}" and not tab.overflows_horizontally(css("html"))
@@ -192,10 +191,9 @@ test "the largest counts can be read on a phone" {
 
 test "long sums under small layers stand well apart, and are as large as any others" {
   set_time_limit(120s)
-  (number, round, total) = each((101, 9, 805), (72, 9, 814), (212, 7, 776), (391, 4, 814))
+  (number, stack, total) = each((101, 10, 805), (72, 10, 814), (212, 8, 776), (391, 5, 814))
   tab = open_game("/")
-  helpers.store_day(tab, number, helpers.outcomes_at(number)[..round])
-  tab.click("Show stack {round + 1}")
+  jump_to(tab, wholesale(number), stack)
   answer(tab, total)
   expect figures(tab)[2] == "{total}"
   if number == 101 {

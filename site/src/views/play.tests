@@ -1,6 +1,6 @@
 import random
-import test_tabs { BoundingBox, BrowserTab, css, open_blank_tab, role, wait }
-import ../helpers { answer, click_in_header, figures, guess, open_game, play }
+import test_tabs { BoundingBox, BrowserTab, css, role, wait }
+import ../helpers { answer, click_in_header, figures, guess, jump_to, open_game, play, wholesale }
 
 with test_tabs
 
@@ -178,10 +178,7 @@ test "after Stay or Escape during a look, the keyboard goes on typing the guess"
 }
 
 test "on a touch screen, Stay doesn't bring the keyboard up over the stack" {
-  tab = open_blank_tab()
-  tab.add_touch_screen()
-  tab.set_frame_rate(5)
-  tab.visit("/?market=7")
+  tab = open_game(has_touch_screen: true)
   play(tab, [30])
   tab.tap("Next stack")
   wait(1s)
@@ -259,14 +256,12 @@ test "in any window, no key takes any of the stack out of sight, and then the fi
   set_time_limit(120s)
   var rng = random.new(each(1..=2))
   tab = open_game("/")
-  outcomes = helpers.outcomes_at(2)
   for (least_width, most_width) in [(320, 608), (609, 896), (897, 1400)] {
     for (least_height, most_height) in [(180, 260), (261, 511), (512, 900)] {
       (width, height) =
         (rng.between(least_width, most_width), rng.between(least_height, most_height))
       tab.resize(width, height)
-      helpers.store_nine(tab, 2, outcomes)
-      tab.click("Show stack 10")
+      jump_to(tab, wholesale(2), 10)
       wait(1s)
       if rng.below(2) == 0 { take_break(tab, Break.all[rng.below(Break.all.size)], 1s) }
 
