@@ -1,14 +1,9 @@
-import json
 import random
 import test_tabs { BrowserTab, css, open_tab, role, wait }
 import ./helpers {
-  all_set_aside_but, answer, day_of, figures, finish, guess, guesses_at, is_marked_as_replay,
-  jump_to, market_name, old_guesses, old_save, open_game, open_old_save, outcomes_at, play,
-  saved_entries, store_day, wholesale,
+  answer, figures, finish, guess, guesses_at, is_asking, is_marked_as_replay, old_guesses,
+  open_game, open_old_save, play, saved_entries,
 }
-import ./rules/day { Outcome }
-import ./rules/ledger { Ledger }
-import ./rules/saved { Saved }
 import ./rules/shape { Form }
 
 with test_tabs
@@ -141,8 +136,6 @@ test "a new market asks during the last count, before the day's receipt has been
 
 type Move = make_a_guess | new_market | follow_link
 
-fn is_asking(tab: BrowserTab) -> Bool { tab.count(role(:dialog)) > 0 }
-
 fn make_move(tab: BrowserTab, move: Move) {
   match move {
     :new_market => tab.click("New market")
@@ -228,185 +221,4 @@ test "an old save loads as a street market's, and each kind keeps its own best s
   finish(tab, old_guesses)
   expect figures(tab) == ["592 / 1000", "592"]
   expect saved_entries(tab) == ["7: 500", "8: 1000"] and not is_marked_as_replay(tab)
-}
-
-// The tenth stack of wholesale 7 holds 506.
-test "a wholesale day is entered at its tenth guess, even if its count is cut short" {
-  tab = open_game("/")
-  jump_to(tab, wholesale(7), 10)
-  expect saved_entries(tab) == []
-  guess(tab, 253)
-  expect saved_entries(tab) == ["7: 950"]
-  tab.reload()
-  expect saved_entries(tab) == ["7: 950"] and not is_marked_as_replay(tab)
-}
-
-test "a replay isn't entered and says so, even if its guesses are the same" {
-  tab = open_game("/")
-  jump_to(tab, wholesale(7), 10)
-  answer(tab, 253)
-  jump_to(tab, wholesale(7), 10)
-  answer(tab, each(253, 506))
-  tab.click("See your day")
-  expect saved_entries(tab) == ["7: 950"] and is_marked_as_replay(tab)
-}
-
-test "a tab that slept through a finish neither replaces its entry nor loses it" {
-  elsewhere = open_tab("/", browser: "other")
-  jump_to(elsewhere, wholesale(7), 10)
-  answer(elsewhere, 253)
-
-  tab = open_game("/")
-  (number, expected) = each((7, "7: 950"), (8, "7: 950, 8: 1000"))
-  jump_to(tab, wholesale(number), 10)
-  tab.store(:local, "ledger", elsewhere.stored(:local, "ledger"), is_heard: false)
-  answer(tab, guesses_at(number)[9])
-  tab.click("See your day")
-  expect saved_entries(tab).join(", ") == expected and is_marked_as_replay(tab) == (number == 7)
-}
-
-test "a tenth guess that's refused, since another tab has left that market, isn't entered" {
-  tab = open_game("/")
-  jump_to(tab, wholesale(7), 10)
-  tab.store(:local, "day", `{"day":{"market":8,"outcomes":[],"has_looked":false}}`, is_heard: false)
-  guess(tab, 506)
-  expect market_name(tab) == "Market 8" and saved_entries(tab) == []
-}
-
-test "a day that was saved without its entry is entered at the next visit" {
-  tab = open_game("/")
-  jump_to(tab, wholesale(7), 10)
-  answer(tab, 506)
-  tab.store(:local, "ledger", none, is_heard: false)
-  tab.visit(each("/", "/?wholesale=8"))
-  expect saved_entries(tab) == ["7: 1000"]
-}
-
-test "the ledger outlasts a day that's spoiled, or saved by the older page" {
-  tab = open_game("/")
-  jump_to(tab, wholesale(7), 10)
-  answer(tab, 506)
-  tab.store(:local, "day", each("oranges", old_save))
-  tab.visit("/?market=8")
-  play(tab, [30])
-  expect saved_entries(tab) == ["7: 1000"]
-}
-
-test "a drawn wholesale number avoids every one in the ledger, however old" {
-  set_time_limit(120s)
-  var full = Ledger()
-  outcomes = outcomes_at(wholesale(7))
-  for number in 1..=9999 {
-    if number != 41 and number != 42 { full.enter(day_of(wholesale(number), outcomes)) }
-  }
-
-  tab = open_game("/?wholesale=41")
-  tab.store(:local, "ledger", json.encode(full), is_heard: false)
-  for name in ["Wholesale 42", "Wholesale 41"] {
-    tab.click("New market")
-    expect market_name(tab) == name
-  }
-}
-
-fn open_spoiled_ledger(spared: [Int]) -> BrowserTab {
-  tab = open_game("/")
-  tab.store(:local, "set-aside", all_set_aside_but(spared))
-  tab.store(:local, "ledger", "oranges")
-  tab
-}
-
-test "a draw avoids the numbers that are set aside, though the ledger can't be read" {
-  set_time_limit(120s)
-  tab = open_spoiled_ledger([4242])
-  tab.visit("/?market=7")
-  tab.click("Wholesale")
-  expect market_name(tab) == "Wholesale 4242"
-  finish(tab, guesses_at(4242))
-  tab.click("Ledger")
-  expect tab.texts(css(".entry-number")) == ["4242"] and tab.texts(css(".entry-score")) == ["1000"]
-
-  tab.click("Market stall")
-  tab.click("Play again")
-  expect market_name(tab).starts_with("Wholesale ") and market_name(tab) != "Wholesale 4242"
-}
-
-test "a draw avoids both what's set aside and what's been entered since the ledger was spoiled" {
-  set_time_limit(120s)
-  tab = open_spoiled_ledger([4242, 4243])
-  tab.visit("/?wholesale=4242")
-  finish(tab, guesses_at(4242))
-  tab.visit("/?market=7")
-  tab.click("Wholesale")
-  expect market_name(tab) == "Wholesale 4243"
-}
-
-test "a tab that slept through a fresh start still avoids its numbers, and knows their replays" {
-  tab = open_game("/")
-  jump_to(tab, wholesale(7), 10)
-  tab.store(:local, "set-aside", all_set_aside_but([4242]), is_heard: false)
-  if each(false, true) {
-    answer(tab, 506)
-    tab.click("See your day")
-    expect is_marked_as_replay(tab)
-  } else {
-    tab.click("New market")
-    tab.click("Leave this market")
-    expect market_name(tab) == "Wholesale 4242"
-  }
-}
-
-type Turn = replay | step_on | reload | walk_out
-
-fn take_turn(tab: BrowserTab, turn: Turn, number: Int) {
-  if is_asking(tab) {
-    return tab.click(if turn == :walk_out { "Leave this market" } else { "Stay" })
-  }
-
-  match turn {
-    :replay => if tab.count(css("input[required]")) == 0 {
-      store_day(
-        tab,
-        wholesale(1 + number % 4),
-        List.filled(9, Outcome { form: :ridge, is_part_sold: false, seen: 1, hidden: 1, guess: 1 }),
-      )
-    }
-    :reload => tab.reload()
-    :walk_out => tab.visit("/?market={number}")
-    :step_on => {
-      if tab.count(css("input[required]")) == 0 { wait(10s) }
-      if tab.count(css("input[required]")) > 0 {
-        guess(tab, number)
-      } else {
-        tab.click(css(".panel .primary"))
-      }
-    }
-  }
-}
-
-test "whatever two tabs do, the ledger has just each wholesale market's first finish" {
-  set_time_limit(120s)
-  var rng = random.new(each(1..=2)), first_finishes = Map<Int, Int>()
-  tabs = [open_game(), open_game("/")]
-  for _ in 0..80 {
-    turn = [
-      Turn.replay,
-      :replay,
-      :step_on,
-      :step_on,
-      :step_on,
-      :step_on,
-      :step_on,
-      :reload,
-      :walk_out,
-    ][rng.below(9)]
-    take_turn(tabs[rng.below(2)], turn, rng.between(1, 999))
-    played = json.decode<Saved>(tabs[0].stored(:local, "day") else "").day
-    if played.market().kind == :wholesale and played.outcomes.size == 10 {
-      _ = first_finishes.get_or_insert(played.market().number, played.points())
-    }
-
-    expect saved_entries(tabs[0]) == first_finishes.map((number, score) => "{number}: {score}")
-  }
-
-  expect first_finishes.size >= 2
 }

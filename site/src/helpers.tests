@@ -1,6 +1,6 @@
 // Steps and readings that the page tests share.
 import json
-import test_tabs { BrowserTab, css, open_blank_tab, wait }
+import test_tabs { BrowserTab, css, open_blank_tab, role }
 import ./rules/day { Day, Outcome }
 import ./rules/ledger { History, Ledger, SetAside }
 import ./rules/market { Market, MarketNumber, Round, round_count }
@@ -95,6 +95,8 @@ pub fn all_set_aside_but(spared: [Int]) -> Text {
   numbers = List.filled_by(9999, i => i + 1).filter(number => not spared.has(number))
   `{"numbers":` + json.encode(numbers) + "}"
 }
+
+pub fn is_asking(tab: BrowserTab) -> Bool { tab.count(role(:dialog)) > 0 }
 
 pub fn is_marked_as_replay(tab: BrowserTab) -> Bool { tab.has_text(css("body"), "wasn't entered") }
 

@@ -1,4 +1,5 @@
-// The ledger's upkeep: saving it, entering today in it, and starting it afresh.
+// The ledger's upkeep: saving it, entering today in it, and starting it afresh. Its page tests are
+// in ../ledger_tests.
 import storage
 import ../rules/directions
 import ../rules/ledger { History, Ledger, SetAside }

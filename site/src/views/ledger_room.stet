@@ -1,4 +1,5 @@
 // The ledger's latest entries: a chart of their scores, and how the player does at each shape.
+// Its page tests are in ../ledger_tests.
 import fields
 import icons { Icon }
 import extra/data_table
