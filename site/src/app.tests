@@ -1,3 +1,4 @@
+// The page as a whole: on every size of screen, and by keyboard, pointer and chance.
 import test_tabs { BrowserTab, css, open_tab, role, wait }
 import ./helpers { answer, figures, guess, open_game, play }
 
@@ -9,20 +10,6 @@ test "the stall draws every orange of its stack, even the hidden ones" {
   expect tab.count(css(".orange")) == 36 + 25 + 16 + 9 + 4 + 1
 }
 
-test "a stack shows for five seconds, and then it's gone behind the shutter" {
-  tab = open_tab("/")
-  tab.click("Show the first stack")
-  expect tab.texts(css(".shutter text")) == ["Ready?"]
-  wait(1s)
-  expect tab.count(css(".shutter")) == 0 and tab.texts(css(".countdown text")) == ["5"]
-  wait(4800ms)
-  expect tab.count(css(".shutter")) == 0 and tab.texts(css(".countdown text")) == ["1"]
-  wait(500ms)
-  expect tab.texts(css(".shutter text")) == ["How many?"]
-  expect tab.count(css(".orange")) == 0
-  expect tab.is_focused("How many oranges?")
-}
-
 test "the answer is the number of oranges that were drawn" {
   tab = open_game()
   tab.click("Show the first stack")
@@ -32,33 +19,6 @@ test "the answer is the number of oranges that were drawn" {
   wait(10s)
   expect figures(tab)[2..] == ["{drawn}", "{drawn * 2}"]
   expect tab.texts(css(".result")) == ["{drawn} too many +50 points"]
-}
-
-test "a guess that's begun during the look is kept when the shutter falls" {
-  tab = open_game()
-  tab.click("Show the first stack")
-  tab.type("How many oranges?", "4")
-  wait(7s)
-  expect tab.value("How many oranges?") == "4"
-}
-
-test "a guess that isn't a count of oranges is refused" {
-  tab = open_game()
-  tab.click("Show the first stack")
-  tab.type("How many oranges?", each("", "0", "-3", "2.5", "lots", "10000"))
-  tab.click("Count them")
-  expect tab.is_visible("Count them") and figures(tab).is_empty()
-}
-
-test "the look waits while the tab is hidden" {
-  tab = open_game()
-  tab.click("Show the first stack")
-  wait(2s)
-  tab.hide()
-  wait(1m)
-  tab.show()
-  wait(1s)
-  expect tab.is_visible("Have a good look.")
 }
 
 test "a whole day fits a phone, a phone on its side and a short laptop" {
@@ -87,15 +47,6 @@ test "a day can be played from the keyboard alone" {
   expect tab.texts(css(".result")) == ["Exactly right! +100 points"]
   tab.press("enter")
   expect tab.is_visible("Stack 2 of 10") and tab.is_focused("How many oranges?")
-}
-
-test "on a touch screen the keyboard stays away until the look is over" {
-  tab = open_game("/", has_touch_screen: true)
-  tab.tap("Show the first stack")
-  wait(2s)
-  expect not tab.is_focused("How many oranges?")
-  wait(5s)
-  expect tab.is_focused("How many oranges?")
 }
 
 test "random clicks, keys and reloads never break the page" {

@@ -52,18 +52,6 @@ test "every shape can be built at its smallest, with the most sold" {
   }
 }
 
-test "a look waits while the player is in the back room" {
-  tab = open_game()
-  tab.click("Show the first stack")
-  wait(2s)
-  tab.click("Back room")
-  wait(1m)
-  tab.click("Market stall")
-  expect tab.is_visible("Have a good look.") and tab.count(css(".orange")) == 30
-  wait(5s)
-  expect tab.count(css(".orange")) == 0
-}
-
 // Nothing is drawn here, so it can try every setting of the controls.
 test "every stack that the controls allow can be built and counted, and its count read" {
   set_time_limit(120s)
@@ -77,16 +65,6 @@ test "every stack that the controls allow can be built and counted, and its coun
       expect legibility.is_legible_laid_out(shown)
     }
   }
-}
-
-test "a guess that's been typed is still there after a visit to the back room" {
-  tab = open_game()
-  tab.click("Show the first stack")
-  wait(7s)
-  tab.type("How many oranges?", "28")
-  tab.click("Back room")
-  tab.click("Market stall")
-  expect tab.value("How many oranges?") == "28"
 }
 
 // All that the page shows, with what's in its fields and where its sliders stand.

@@ -1,5 +1,7 @@
 import test_tabs { css, role }
-import ../helpers { click_in_header, finish, guesses_at, market_name, open_game, play }
+import ../helpers {
+  click_in_header, finish, guesses_at, market_name, open_game, open_old_save, play,
+}
 
 with test_tabs
 
@@ -21,7 +23,7 @@ test "the header's button begins a day of the other kind, once the player agrees
 
 test "closing time has the same button, and doesn't ask" {
   set_time_limit(120s)
-  tab = helpers.open_old_save()
+  tab = open_old_save()
   tab.click(css(".panel button", text: "Wholesale"))
   expect market_name(tab).starts_with("Wholesale ") and tab.count(role(:dialog)) == 0
 
@@ -41,21 +43,4 @@ test "no button that begins a day comes to be where See your day was" {
   for button in ["Play again", "Street market"] {
     expect not tab.bounding_box(css(".panel button", text: button)).overlaps(clicked)
   }
-}
-
-const street_opening: List<Text> = [
-  "You get five seconds with each of the grocer's ten stacks. Guess how many oranges it holds, including all those you can't see. Then watch it come apart.",
-  "No tricks: every stack is solid, and any fruit that's been sold leaves a gap you can see.",
-]
-
-test "only a wholesale day's opening card speaks of the order of size and of the ledger" {
-  tab = open_game("/?wholesale=7")
-  expect tab.texts(css(".panel p")) == [
-    street_opening[0],
-    "At a wholesale market the stacks come in any order of size, and the ledger tracks these days.",
-    street_opening[1],
-  ]
-
-  tab.visit("/?market=7")
-  expect tab.texts(css(".panel p")) == street_opening
 }

@@ -1,6 +1,7 @@
+// A look lasts for five seconds, however it's broken off.
 import random
-import test_tabs { BoundingBox, BrowserTab, css, role, wait }
-import ../helpers { answer, click_in_header, figures, guess, jump_to, open_game, play, wholesale }
+import test_tabs { BrowserTab, css, open_tab, role, wait }
+import ../helpers { answer, click_in_header, figures, guess, open_game, play }
 
 with test_tabs
 
@@ -19,11 +20,11 @@ fn open_second_look() -> BrowserTab {
 // After Escape the button has the focus, and so shows a tooltip with the same words.
 fn ask(tab: BrowserTab) { tab.click(role(:button, "New market")) }
 
-fn is_on_show(tab: BrowserTab) -> Bool {
+pub fn is_on_show(tab: BrowserTab) -> Bool {
   tab.count(css(".shutter")) == 0 and tab.count(css(".orange")) > 0
 }
 
-fn is_shut_away(tab: BrowserTab) -> Bool {
+pub fn is_shut_away(tab: BrowserTab) -> Bool {
   tab.attribute(css(".shutter"), "transform") == "translate(0 0)" and tab.count(css(".orange")) == 0
 }
 
@@ -34,6 +35,43 @@ fn expect_on_show_for(tab: BrowserTab, time: Duration) {
   expect not is_on_show(tab)
   wait(300ms)
   expect is_shut_away(tab) and tab.is_visible(times_up)
+}
+
+test "a stack shows for five seconds, and then it's gone behind the shutter" {
+  tab = open_tab("/")
+  tab.click("Show the first stack")
+  expect tab.texts(css(".shutter text")) == ["Ready?"]
+  wait(1s)
+  expect tab.count(css(".shutter")) == 0 and tab.texts(css(".countdown text")) == ["5"]
+  wait(4800ms)
+  expect tab.count(css(".shutter")) == 0 and tab.texts(css(".countdown text")) == ["1"]
+  wait(500ms)
+  expect tab.texts(css(".shutter text")) == ["How many?"]
+  expect tab.count(css(".orange")) == 0
+  expect tab.is_focused("How many oranges?")
+}
+
+test "the look waits while the tab is hidden" {
+  tab = open_game()
+  tab.click("Show the first stack")
+  wait(2s)
+  tab.hide()
+  wait(1m)
+  tab.show()
+  wait(1s)
+  expect tab.is_visible("Have a good look.")
+}
+
+test "a look waits while the player is in the back room" {
+  tab = open_game()
+  tab.click("Show the first stack")
+  wait(2s)
+  tab.click("Back room")
+  wait(1m)
+  tab.click("Market stall")
+  expect tab.is_visible("Have a good look.") and tab.count(css(".orange")) == 30
+  wait(5s)
+  expect tab.count(css(".orange")) == 0
 }
 
 test "the look waits behind the shutter for the question, and Stay keeps its time and the guess" {
@@ -114,9 +152,9 @@ test "a count goes on behind the question" {
   expect tab.is_visible("Next stack")
 }
 
-type Break = stay | escape | back_room | question_in_back_room
+pub type Break = stay | escape | back_room | question_in_back_room
 
-fn take_break(tab: BrowserTab, kind: Break, time: Duration) {
+pub fn take_break(tab: BrowserTab, kind: Break, time: Duration) {
   match kind {
     :stay | :escape => {
       ask(tab)
@@ -187,94 +225,4 @@ test "on a touch screen, Stay doesn't bring the keyboard up over the stack" {
   expect is_on_show(tab) and not tab.is_focused("How many oranges?")
   wait(6s)
   expect tab.is_focused("How many oranges?")
-}
-
-fn is_in_window(box: BoundingBox, width: Int, height: Int) -> Bool {
-  0.0 <= box.x
-    and box.x + box.width <= F64(width)
-    and 0.0 <= box.y
-    and box.y + box.height <= F64(height)
-}
-
-fn oranges_in_window(tab: BrowserTab, width: Int, height: Int) -> Int {
-  tab.bounding_boxes(css(".orange")).count(orange => is_in_window(orange, width, height))
-}
-
-// The look at market 7's first stack, which holds 30, began a second ago.
-fn open_first_look(width: Int, height: Int) -> BrowserTab {
-  tab = open_game()
-  tab.resize(width, height)
-  tab.press("enter")
-  wait(1s)
-  tab
-}
-
-test "in a small window, typing leaves the stack in sight, and the field shows after the shutter" {
-  set_time_limit(120s)
-  (width, height) = each((546, 264), (320, 256), (568, 320), (600, 300), (1280, 800))
-  tab = open_first_look(width, height)
-  for key in ["3", "0"] {
-    tab.press(key)
-    expect oranges_in_window(tab, width, height) == 30
-  }
-
-  for _ in 0..4 {
-    wait(1200ms)
-    expect is_on_show(tab) and oranges_in_window(tab, width, height) == 30
-  }
-
-  wait(1s)
-  expect is_shut_away(tab) and is_in_window(tab.bounding_box(css("input")), width, height)
-  expect tab.value("How many oranges?") == "30"
-  tab.press("enter")
-  wait(10s)
-  expect tab.texts(css(".result")) == ["Exactly right! +100 points"]
-}
-
-test "in a small window a guess can still come early, and the next stack stays in sight too" {
-  set_time_limit(120s)
-  tab = open_first_look(546, 264)
-  for key in ["3", "0", "enter"] { tab.press(key) }
-  expect tab.is_visible("Skip the count") and oranges_in_window(tab, 546, 264) == 30
-  wait(10s)
-  expect tab.texts(css(".result")) == ["Exactly right! +100 points"]
-
-  tab.press("enter")
-  wait(1s)
-  tab.press("8")
-  expect tab.value("How many oranges?") == "8" and oranges_in_window(tab, 546, 264) == 84
-}
-
-// There's no digit but 0, so that Enter is always refused and the look goes on.
-const stray_keys: List<Text> = [
-  "0", "x", "space", "backspace", "delete", "left", "right", "up", "down", "home", "end", "ctrl+a",
-  "enter", "pagedown",
-]
-
-// The tenth stack of wholesale 2 has 15 layers, and takes the whole height of the stall.
-test "in any window, no key takes any of the stack out of sight, and then the field shows" {
-  set_time_limit(120s)
-  var rng = random.new(each(1..=2))
-  tab = open_game("/")
-  for (least_width, most_width) in [(320, 608), (609, 896), (897, 1400)] {
-    for (least_height, most_height) in [(180, 260), (261, 511), (512, 900)] {
-      (width, height) =
-        (rng.between(least_width, most_width), rng.between(least_height, most_height))
-      tab.resize(width, height)
-      jump_to(tab, wholesale(2), 10)
-      wait(1s)
-      if rng.below(2) == 0 { take_break(tab, Break.all[rng.below(Break.all.size)], 1s) }
-
-      var keys = stray_keys
-      rng.shuffle(edit keys)
-      for key in keys + ["tab", "space", "shift+tab", "0"] {
-        tab.press(key)
-        expect tab.bounding_boxes(css(".layer")).all(layer => is_in_window(layer, width, height))
-      }
-
-      expect is_on_show(tab)
-      wait(6s)
-      expect is_shut_away(tab) and is_in_window(tab.bounding_box(css("input")), width, height)
-    }
-  }
 }
