@@ -3,6 +3,7 @@
 import crc
 import parallel
 import /site/src/rules/day { Outcome }
+import /site/src/rules/dealer
 import /site/src/rules/market { Market, MarketKind, MarketNumber, round_count }
 import /site/src/rules/shape { Form, Shape }
 import /site/src/rules/stack { Stack }
@@ -33,7 +34,7 @@ fn deal(kind: MarketKind, numbers: [Int]) -> List<List<Dealt>> {
   // A whole stack is the same in every market that has it.
   var whole_stacks = Map<Shape, Dealt>()
   numbers.map(number => List.filled_by(round_count, round => {
-    stack = Market { kind, number }.stack_for(round)
+    stack = dealer.stack_for(Market { kind, number }, round)
     if not stack.gaps().is_empty() { return count(stack) }
     whole_stacks.get_or_insert_by(stack.shape, () => count(stack))
   }))

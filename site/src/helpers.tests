@@ -2,6 +2,7 @@
 import json
 import test_tabs { BrowserTab, css, open_blank_tab, role }
 import ./rules/day { Day, Outcome }
+import ./rules/dealer
 import ./rules/ledger { History, Ledger, SetAside }
 import ./rules/market { Market, MarketNumber, Round, round_count }
 import ./rules/shape { Form }
@@ -45,7 +46,7 @@ pub fn wholesale(number: MarketNumber) -> Market { Market { kind: :wholesale, nu
 
 // How a round goes for a player who's exact, except that they guess double for these shapes.
 pub fn outcome_at(market: Market, round: Round, doubled: [Form] = []) -> Outcome {
-  stack = market.stack_for(round)
+  stack = dealer.stack_for(market, round)
   Exhibit(stack).outcome_of(stack.oranges.size * if doubled.has(stack.shape.form) { 2 } else { 1 })
 }
 

@@ -1,4 +1,5 @@
 // The stack that's on the stall, and how far its count has got.
+import ../rules/dealer
 import ../rules/shape { Shape }
 import ../rules/stack { Stack }
 import ../scene/exhibit { Exhibit }
@@ -15,7 +16,7 @@ live dealt = match today.phase {
 
 // Between rounds there's a stack for show, which is never asked about.
 pub live exhibit = Exhibit(match @dealt {
-  some((market, round)) => market.stack_for(round)
+  some((market, round)) => dealer.stack_for(market, round)
   none => Stack(Shape { form: :square, side: 6 })
 })
 

@@ -1,7 +1,7 @@
-import ./market
 import ./place { Packing, Place, Position }
 import ./shape { Form, Shape }
 import ./sight { disc_at, hides_gap }
+import ./street
 
 fn after_selling(shape: Shape, percent: Percent, seed: Int) -> Stack {
   var stack = Stack(shape), rng = random.new(seed)
@@ -70,7 +70,7 @@ test "a ray from any gap reaches the player's eye" (
 }
 
 test "so it does in the market's own half-sold heaps, which are larger" {
-  stack = market.street_stack_for(each(1..=20), each(5, 8))
+  stack = street.stack_for(each(1..=20), each(5, 8))
   expect not stack.gaps().is_empty()
   expect_gaps_to_show(stack)
 }

@@ -44,7 +44,7 @@ pub spec fn Shape.size_of_layers(self, layers: Int) -> Int {
 }
 
 // The same, for code that has to know before it builds the stack.
-pub fn Shape.count_layers(self, layers: u8) -> Int {
+pub fn Shape.oranges_in_layers(self, layers: u8) -> Int {
   claim result == @size_of_layers(layers)
 
   var total = 0

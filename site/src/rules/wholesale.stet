@@ -6,6 +6,8 @@ import ./market { MarketNumber, Round, round_count }
 import ./shape { Form, Shape }
 import ./stack { Stack }
 
+part proofs/wholesale
+
 // This many stacks open the day, whole and standing free.
 const opening_count = 4
 const heap_count = 3
@@ -13,7 +15,7 @@ const heap_count = 3
 // A stack that's yet to be built.
 data Lot { shape: Shape, sold: Percent }
 
-fn Lot.whole(self) -> Int { @shape.count_layers(@shape.side) }
+fn Lot.whole(self) -> Int { @shape.oranges_in_layers(@shape.side) }
 fn Lot.size(self) -> Int { @whole() - @whole() * @sold / 100 }
 
 spec fn Lot.is_within_limits(self) -> Bool {
@@ -48,7 +50,7 @@ fn draw_lot(form: Form, is_part_sold: Bool, edit rng: Rng) -> Lot {
     if is_part_sold and 10 * lot.size() > 9 * lot.whole() { continue }
 
     // With more left than two layers hold, there's a third, and so some fruit is hidden.
-    if 30 <= lot.size() <= 1000 and lot.size() > lot.shape.count_layers(2) { return lot }
+    if 30 <= lot.size() <= 1000 and lot.size() > lot.shape.oranges_in_layers(2) { return lot }
   }
 }
 
@@ -123,42 +125,4 @@ pub fn stack_for(number: MarketNumber, round: Round) -> Stack {
   }
 
   stack
-}
-
-spec fn is_whole(stack: Stack) -> Bool {
-  stack.oranges.size == stack.shape.size_of_layers(stack.shape.side)
-}
-
-// The limits that are about a day's ten stacks together.
-pub proof fn keeps_its_limits(number: MarketNumber, stacks: [Stack]) {
-  require stacks.size == 10
-  require every round, stack in stacks {
-    stack_for(number, round) returns _ and identical(stack, stack_for(number, round))
-  }
-
-  claim every form: Form { stacks.count(stack => stack.shape.form == form) == 2 }
-  claim every stack in stacks[..4] { is_whole(stack) and not stack.shape.form.is_in_corner() }
-  claim stacks.count(stack => not is_whole(stack)) == 3
-  claim every i in 0..10 {
-    every j in 0..i { stacks[i].oranges.size != stacks[j].oranges.size }
-  }
-
-  claim stacks.count(stack => stack.oranges.size < 100) >= 2
-  claim stacks.count(stack => stack.oranges.size > 600) >= 2
-
-  spec lots = lots_for(number)
-  prove every round, stack in stacks {
-    stack.shape == lots[round].shape
-      and stack.oranges.size == lots[round].size()
-      and is_whole(stack) == (lots[round].sold == 0)
-  }
-
-  prove identical(stacks.map(stack => stack.shape.form), lots.map(lot => lot.shape.form))
-  prove identical(stacks.map(stack => not is_whole(stack)), lots.map(lot => lot.sold > 0))
-
-  spec sizes = stacks.map(stack => stack.oranges.size)
-  prove identical(sizes, lots.map(lot => lot.size()))
-  prove is_varied(sizes)
-  prove sizes.count(size => size < 100) == stacks.count(stack => stack.oranges.size < 100)
-  prove sizes.count(size => size > 600) == stacks.count(stack => stack.oranges.size > 600)
 }

@@ -1,6 +1,7 @@
 // A stack that's been counted and made ready to draw. It's measured in oranges' radii.
 import ../rules/count { Count, Layer }
 import ../rules/day { Guess, Outcome }
+import ../rules/dealer
 import ../rules/proofs/inside
 import ../rules/market { Market, Round }
 import ../rules/place { Packing, Place }
@@ -136,7 +137,7 @@ pub fn Exhibit.outcome_of(self, guess: Guess) -> Outcome {
 
 // Every stack of every market shows some fruit and hides some, so any guess at it can be recorded.
 pub proof fn any_guess_can_be_recorded(market: Market, round: Round, guess: Guess) {
-  claim if Exhibit(market.stack_for(round)) returns exhibit {
+  claim if Exhibit(dealer.stack_for(market, round)) returns exhibit {
     exhibit.count.seen > 0 and exhibit.count.hidden > 0 and exhibit.outcome_of(guess) returns _
   }
 }

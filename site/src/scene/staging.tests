@@ -1,8 +1,10 @@
-import ../rules/market { Market }
+import ../rules/dealer
+import ../rules/market { Market, round_count }
+import ../rules/street
 
 test "every orange stays on the stage and clear of the awning, all through a count" {
   // Between them, those wholesale markets have the tallest stack, the broadest and the largest.
-  chosen = each(
+  market = each(
     Market { kind: :street, number: 1 },
     Market { kind: :street, number: 2 },
     Market { kind: :wholesale, number: 2 },
@@ -10,7 +12,7 @@ test "every orange stays on the stage and clear of the awning, all through a cou
     Market { kind: :wholesale, number: 7514 },
   )
 
-  exhibit = Exhibit(chosen.stack_for(each(0..market.round_count)))
+  exhibit = Exhibit(dealer.stack_for(market, each(0..round_count)))
   for step in 0..=20 {
     now = timeline.count_length(exhibit.slices.size) * F64(step) / 20.0
     pose = timeline.pose_at(now, exhibit.slices.size)
@@ -29,7 +31,7 @@ test "every orange stays on the stage and clear of the awning, all through a cou
 }
 
 test "once the layers are laid out, no orange covers another" {
-  exhibit = Exhibit(market.street_stack_for(3, each(0..market.round_count)))
+  exhibit = Exhibit(street.stack_for(3, each(0..round_count)))
   scene = scene_for(exhibit, timeline.pose_by_percent(100, exhibit.slices.size))
   var centers = List<Point>()
   for height, slice in exhibit.slices {
@@ -45,7 +47,7 @@ test "once the layers are laid out, no orange covers another" {
 }
 
 test "the layers lift one at a time, from the top" {
-  exhibit = Exhibit(market.street_stack_for(7, 0))
+  exhibit = Exhibit(street.stack_for(7, 0))
   lifted = each(0..=3)
   berths = scene_for(exhibit, Pose { lifted: F64(lifted) }).berths
   for depth in 0..3 {

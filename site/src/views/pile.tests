@@ -1,8 +1,8 @@
 import test_tabs { BoundingBox, css, wait }
 import /test/legibility
 import ../helpers { answer, figures, guess, jump_to, number_in, open_game, play, wholesale }
-import ../rules/market
 import ../rules/shape { Form }
+import ../rules/street
 
 with test_tabs
 
@@ -118,7 +118,7 @@ test "a partly sold heap's figures, labels and circles leave out its gaps, layer
   play(tab, [1, 1, 1, 1, 1, 1])
 
   // The sixth stack was a square pyramid of ten layers. 77 of its 385 oranges have been sold.
-  oranges = market.street_stack_for(7, 5).oranges.keys()
+  oranges = street.stack_for(7, 5).oranges.keys()
   totals = List
     .filled_by(10, height => oranges.count(orange => orange.layer == height))
     .filter(total => total > 0)

@@ -1,7 +1,8 @@
 import ./count { count_of, layers_of }
+import ./market { round_count }
 
-fn stacks_at(market: MarketNumber) -> List<Stack> {
-  List.filled_by(round_count, round => street_stack_for(market, round))
+fn stacks_at(number: MarketNumber) -> List<Stack> {
+  List.filled_by(round_count, round => stack_for(number, round))
 }
 
 test "a day has every kind of base, and only its later stacks are cornered or partly sold" {

@@ -1,5 +1,5 @@
-// Lemmas about the sizes of the market's stacks.
-part of market
+// Lemmas about the sizes of a street market's stacks.
+part of street
 
 proof fn is_not_too_large(shape: Shape, layers: Int) {
   require shape.side <= 18 and shape.stretch <= 6 and 0 <= layers <= shape.side
