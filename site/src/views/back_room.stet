@@ -1,12 +1,12 @@
 // A place to build any stack and take it apart at leisure, with no clock and no score.
 import random
-import ../rules/count { Count }
+import ../rules/count { count_of, layers_of }
 import ../rules/customers { Percent }
 import ../rules/shape { Form, Shape }
 import ../rules/stack { Stack }
 import ../scene/exhibit { Exhibit }
 import ../scene/timeline
-import ./chart { Chart }
+import ./chart { GrowthChart, Sample }
 import ./pile { Pile }
 import ./scrubber { Scrubber }
 import ./stall { Stall }
@@ -67,23 +67,24 @@ view Controls() {
   <output for="sold">"{@percent_sold}%"</output>
 }
 
+fn sample_of(form: Form, rows: Int) -> Sample {
+  Sample { rows, count: count_of(layers_of(Stack(shape_of(form, u8(rows))))) }
+}
+
 view Growth() {
-  live sides = List.filled_by(most_side - least_side + 1, i => least_side + i)
-  live bars = @sides.map(rows => count.count_of(count.layers_of(Stack(shape_of(@form, u8(rows))))))
-  live half = @bars[most_side / 2 - least_side]
-  live full = @bars[most_side - least_side]
+  live samples = List.filled_by(most_side - least_side + 1, i => sample_of(@form, least_side + i))
+  live half = @samples[most_side / 2 - least_side].count
+  live full = @samples[most_side - least_side].count
 
   <section class="card chart-card" aria-label="How it grows">
     <h2>"The inside outgrows the skin"</h2>
     <p class="evidence muted">
       "Before any is sold, going from {most_side / 2} rows to {most_side} puts {times(@half.seen, @full.seen)} as much in view, and hides {times(@half.hidden, @full.hidden)} as much."
     </p>
-    <Chart
-      label="Whole stacks of {least_side} to {most_side} rows, which hold {@bars.map(bar => "{bar.total()}").join(", ")}"
-      slots={@sides.size}
-      names={@sides}
-      bars={@bars}
-      current={Int(@side) - least_side}
+    <GrowthChart
+      label="Whole stacks of {least_side} to {most_side} rows, which hold {@samples.map(it => "{it.count.total()}").join(", ")}"
+      samples={@samples}
+      current_rows={@side}
     />
   </section>
 }
