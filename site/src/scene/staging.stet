@@ -1,6 +1,7 @@
 // Where each part of an exhibit goes on the stage, as it stands, is lifted apart and is laid out.
 import ./exhibit { Exhibit, Slice }
 import ./geometry { Bounds, Placement, Point, blend, bounds_of }
+import ./labels
 import ./timeline { Pose }
 import ./trays { Tray }
 import ./working
@@ -48,7 +49,7 @@ fn trays_for(exhibit: Exhibit) -> List<Tray> {
   var found = List<Tray>()
   for height, slice in reverse exhibit.slices {
     sum = working.working_of(exhibit.shape, height, slice.count.total())
-    found.push(Tray { outline: slice.flat, label_width: working.width_of(sum) })
+    found.push(Tray { outline: slice.flat, label_width: labels.width_for(sum) })
   }
 
   found
@@ -56,12 +57,12 @@ fn trays_for(exhibit: Exhibit) -> List<Tray> {
 
 fn berth_aloft(slice: Slice, placement: Placement) -> Berth {
   edge = placement.locate(Point { x: slice.standing.right, y: slice.standing.center().y })
-  Berth { placement, label: Point { x: min(edge.x + 36.0, room.right), y: edge.y } }
+  Berth { placement, label: Point { x: min(edge.x + labels.offset_beside, room.right), y: edge.y } }
 }
 
 fn berth_on_tray(slice: Slice, placement: Placement) -> Berth {
   edge = placement.locate(Point { x: slice.flat.center().x, y: slice.flat.bottom })
-  Berth { placement, label: Point { x: edge.x, y: edge.y + 16.0 } }
+  Berth { placement, label: Point { x: edge.x, y: edge.y + labels.offset_below } }
 }
 
 // How far each layer has moved. It carries those above it, and rises further off a broad layer.

@@ -1,18 +1,15 @@
 // Lays a stack's layers out flat and side by side, in reading order, as large as they'll fit.
 import ./geometry { Bounds, Placement, Point }
+import ./labels
 
-// Under each layer there's room for its label, which may be wider than it is.
-const label_height = 60.0
-const least_width = 84.0
 const spacing = 14.0
-
 const largest_radius = 30.0
 
-// A layer's `outline` is in oranges' radii, but its label is the same size at any scale.
+// A layer's `outline` is in oranges' radii, but its label is the same size at any scale, and may be wider than it is.
 pub data Tray { outline: Bounds, label_width: F64 }
 
 fn Tray.width(self, scale: F64) -> F64 {
-  max(max(@outline.width() * scale, @label_width), least_width) + spacing
+  max(@outline.width() * scale, @label_width) + spacing
 }
 
 // One line of trays, which is the layers from `first` up to `end`.
@@ -32,7 +29,7 @@ pub fn lay_out(layers: [Tray], room: Bounds) -> List<Placement> {
       width = layer.width(scale)
       origin = Point {
         x: left + width / 2.0 - layer.outline.center().x * scale,
-        y: bottom - label_height - layer.outline.bottom * scale,
+        y: bottom - labels.height - layer.outline.bottom * scale,
       }
 
       placements.push(Placement { origin, scale })
@@ -54,7 +51,7 @@ fn shelves_for(layers: [Tray], scale: F64, most_width: F64) -> List<Shelf> {
     edit shelf = shelves[shelves.size - 1]
     shelf.end += 1
     shelf.width += width
-    shelf.height = max(shelf.height, layer.outline.height() * scale + label_height)
+    shelf.height = max(shelf.height, layer.outline.height() * scale + labels.height)
   }
 
   shelves

@@ -19,7 +19,3 @@ table staircase(rows: Int) -> Text {
   3    => "1 + 2 + 3"
   else => "1 + … + {rows}"
 }
-
-// How much of the stage's width a sum needs. The font is the device's, so this allows for one
-// that's a tenth wider than Arial, at either of the sizes in pile.css.
-pub fn width_of(working: Str) -> F64 { 7.8 * F64(working.char_count()) }

@@ -15,6 +15,8 @@ stop:nth-child(3) { stop-color: color-mix(in oklab, var(--rim), var(--night) var
 .stalk { fill: #6b7018; }
 .gap { fill: none; stroke: #6f9483; stroke-width: 0.13; }
 
+/* The room for a label is worked out from the four font sizes below. If you change one, change
+   scene/labels.stet to suit, and the measure in test/legibility.stet that checks it. */
 .label text { fill: var(--chalk); stroke: #12281f; stroke-width: 5; stroke-linejoin: round; paint-order: stroke; text-anchor: middle; }
 .layer-total { font: 700 25px var(--font-heading); font-variant-numeric: lining-nums; }
 .label .working { fill: #b9cfc2; stroke: none; font-size: 15px; }

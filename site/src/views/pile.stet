@@ -2,6 +2,7 @@
 import ../scene/exhibit { Exhibit, Slice }
 import ../scene/furniture { Furniture }
 import ../scene/geometry { Point, polygon }
+import ../scene/labels
 import ../scene/lighting
 import ../scene/staging
 import ../scene/timeline { Pose }
@@ -111,7 +112,9 @@ view Orange(at: Point, stalk: Point, coat: Coat, shade: Int) {
 
 view Label(total: Int, working: Str, at: Point, spread: F64) {
   <g class="label" transform="translate({at.x.round_to(1)} {at.y.round_to(1)})">
-    <text class="layer-total" y="8">{total}</text>
-    if spread > 0.8 { <text class="working" y="27">{working}</text> }
+    <text class="layer-total" y={labels.total_baseline}>{total}</text>
+    if spread > 0.8 {
+      <text class="working" y={labels.sum_baseline}>{working}</text>
+    }
   </g>
 }
