@@ -182,7 +182,7 @@ pub proof fn count_ends_at_the_answer(exhibit: Exhibit) {
 }
 
 // A place in a layer, and what's there.
-data Mark { place: Place, kind: Kind }
+data Cell { place: Place, kind: Kind }
 
 spec fn is_listed(layer: Layer, place: Place, kind: Kind) -> Bool {
   match kind {
@@ -192,20 +192,20 @@ spec fn is_listed(layer: Layer, place: Place, kind: Kind) -> Bool {
   }
 }
 
-// The marks go from the back of the layer to its front.
-fn marks_of(packing: Packing, layer: Layer) -> List<Mark> {
-  claim result.count(mark => mark.kind == :seen) == layer.seen.size
-  claim result.count(mark => mark.kind == :hidden) == layer.hidden.size
-  claim every mark: Mark { result.has(mark) == is_listed(layer, mark.place, mark.kind) }
+// The cells go from the back of the layer to its front.
+fn cells_of(packing: Packing, layer: Layer) -> List<Cell> {
+  claim result.count(cell => cell.kind == :seen) == layer.seen.size
+  claim result.count(cell => cell.kind == :hidden) == layer.hidden.size
+  claim every cell: Cell { result.has(cell) == is_listed(layer, cell.place, cell.kind) }
   claim every i in 1..result.size {
     nearness(packing, result[i - 1].place) <= nearness(packing, result[i].place)
   }
 
-  var marks = layer.seen.map(place => Mark { place, kind: :seen })
-    + layer.hidden.map(place => Mark { place, kind: :hidden })
-    + layer.gaps.map(place => Mark { place, kind: :gap })
-  marks.sort_by(mark => nearness(packing, mark.place))
-  marks
+  var cells = layer.seen.map(place => Cell { place, kind: :seen })
+    + layer.hidden.map(place => Cell { place, kind: :hidden })
+    + layer.gaps.map(place => Cell { place, kind: :gap })
+  cells.sort_by(cell => nearness(packing, cell.place))
+  cells
 }
 
 fn nearness(packing: Packing, place: Place) -> Int { sight.disc_at(packing, place).center.y }
@@ -220,16 +220,16 @@ fn slice_of(stack: Stack, layer: Layer) -> Slice {
   claim every place in layer.hidden { result.draws(place) }
   claim result.is_back_to_front(stack.packing())
 
-  marks = marks_of(stack.packing(), layer)
-  fruit = marks.map(mark => fruit_at(stack, mark.place, mark.kind))
-  prove every i, mark in marks {
-    fruit[i].place == mark.place
-      and fruit[i].kind == mark.kind
+  cells = cells_of(stack.packing(), layer)
+  fruit = cells.map(cell => fruit_at(stack, cell.place, cell.kind))
+  prove every i, cell in cells {
+    fruit[i].place == cell.place
+      and fruit[i].kind == cell.kind
       and fruit[i].is_in_place(stack.packing())
   }
 
-  prove every place in layer.seen { marks.has(Mark { place, kind: :seen }) }
-  prove every place in layer.hidden { marks.has(Mark { place, kind: :hidden }) }
+  prove every place in layer.seen { cells.has(Cell { place, kind: :seen }) }
+  prove every place in layer.hidden { cells.has(Cell { place, kind: :hidden }) }
   Slice {
     standing: bounds_of(
       fruit.filter(each => each.kind != :gap).map(each => each.standing),
