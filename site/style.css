@@ -19,15 +19,17 @@ html, body { background: var(--paper); }
 .stage { position: relative; container-type: inline-size; }
 .sidebar { display: grid; grid-template-columns: minmax(0, 1fr); gap: 1rem; }
 
-/* A browser scrolls to whatever is typed, so during a look the stage fits the window and stays in it. */
-.pinned { position: sticky; top: 0; z-index: 1; max-width: 125dvh; }
+/* These keep the stack in sight. src/views/in_sight.stet says how, and explains both limits. */
+.workspace { --stage-limit: 125dvh; }
+.pinned { position: sticky; top: 0; z-index: 1; max-width: var(--stage-limit); }
 #stage-top { position: absolute; }
+#guess-form { scroll-margin-bottom: 0.75rem; }
 
-/* This isn't a grid, where a pinned stage couldn't leave its own row. */
+/* The stall is above the cards. This isn't a grid, where a pinned stage couldn't leave its row. */
 @media (max-width: 56rem) and (min-height: 32rem), (max-width: 38rem) {
   :root { --sidebar: 100%; }
-  .workspace { display: flex; flex-direction: column; align-items: stretch; gap: 0.75rem; }
-  .stage { width: 100%; max-width: 72dvh; margin-inline: auto; }
+  .workspace { --stage-limit: 72dvh; display: flex; flex-direction: column; align-items: stretch; gap: 0.75rem; }
+  .stage { width: 100%; max-width: var(--stage-limit); margin-inline: auto; }
   .workspace.closed .sidebar { order: -1; }
 }
 

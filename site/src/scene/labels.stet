@@ -1,8 +1,8 @@
 // Where a layer's label goes, and how much room it takes, in the stage's units. A label is the
 // layer's total, with its sum underneath once the layers are laid out.
 //
-// These numbers all depend on the sizes of type in views/pile.css, where a total is 25 or on a phone
-// 30, and a sum is 15 or on a phone 18. test/legibility.stet checks them by its own measure.
+// These numbers all depend on the sizes of type in views/pile.css, where a total is 25 and a sum is
+// 15, or on a phone 30 and 18. test/legibility.stet checks them by its own measure.
 
 // A label's place is the middle of its total. The two baselines are this far below that.
 pub const total_baseline = 8

@@ -5,7 +5,8 @@ import ./labels
 const spacing = 14.0
 const largest_radius = 30.0
 
-// A layer's `outline` is in oranges' radii, but its label is the same size at any scale, and may be wider than it is.
+// A layer's `outline` is in oranges' radii, but its label is the same size at any scale, and may be
+// the wider of the two.
 pub data Tray { outline: Bounds, label_width: F64 }
 
 fn Tray.width(self, scale: F64) -> F64 {

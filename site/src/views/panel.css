@@ -8,7 +8,6 @@ form, .panel :global(footer) { display: flex; flex-direction: row; align-items: 
 footer .primary { margin-inline-start: auto; }
 label { flex: 1; min-width: 0; }
 input { height: 3.5rem; padding-inline: 0.75rem; font: 700 2rem var(--font-heading); }
-form { scroll-margin-bottom: 0.75rem; }
 form button { height: 3.5rem; align-self: end; }
 .panel :global(button) { min-height: 2.75rem; padding-inline: 1.25rem; font-size: 1rem; }
 

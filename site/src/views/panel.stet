@@ -5,6 +5,7 @@ import ../game/today
 import ../rules/day { Guess, Outcome }
 import ../rules/market { round_count }
 import ./closing { Closing }
+import ./in_sight
 import ./tally { LayerSum, Tally }
 import ./words
 
@@ -71,7 +72,7 @@ view Question() {
   <p role="status">
     if today.phase == :guessing { "Time's up. Count the inside too." } else { "Have a good look." }
   </p>
-  <form id="guess-form" on.submit={if @guess is some(number) { moves.make_guess(number) }}>
+  <form id={in_sight.form_id} on.submit={if @guess is some(number) { moves.make_guess(number) }}>
     <label>
       "How many oranges?"
       <input

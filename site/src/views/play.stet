@@ -5,6 +5,7 @@ import ../game/on_show
 import ../game/today
 import ../scene/timeline { Pose }
 import ./closing { Receipt }
+import ./in_sight { StageInSight }
 import ./panel { Panel }
 import ./pile { Pile }
 import ./progress { Progress }
@@ -34,26 +35,6 @@ pub view Play() {
       _ = await Window.next_frame()
       moves.advance()
     }
-  }
-
-  // On a small screen the player may have scrolled down to the chart, or their keyboard may have.
-  // So may the focus, as it moves to the next button at the end of a count.
-  task show_stall {
-    run while today.is_moving or today.phase == :counted
-    restart on today.phase
-
-    await next_draw()
-
-    // A pinned stage is always in view, but may be over the panel, so this goes to its own place.
-    Window.scroll_into_view("stage-top")
-    Window.scroll_into_view("stage")
-  }
-
-  task show_field {
-    run while today.phase == :guessing
-
-    await next_draw()
-    Window.scroll_into_view("guess-form")
   }
 
   <div class="workspace" class.closed={today.is_closed}>
@@ -90,13 +71,12 @@ view Stage() {
     "How many?"
   }
 
-  <div id="stage-top"></div>
-  <div id="stage" class="stage" class.pinned={today.phase == :looking}>
+  <StageInSight>
     <Stall label={if @is_shut { "The stall, with its shutter down" } else { "Oranges: {@title}" }}>
       if not @is_shut { <Pile exhibit={on_show.exhibit} pose={@pose}/> }
       if today.phase == :looking { <Countdown left={timeline.look_left(clock.seconds)}/> }
       if @shutter > 0.0 { <Shutter closed={@shutter} sign={@sign}/> }
     </Stall>
     if today.phase == :counted { <Scrubber percent={edit @percent_apart}/> }
-  </div>
+  </StageInSight>
 }
