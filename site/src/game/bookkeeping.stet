@@ -13,14 +13,20 @@ live ledger = storage.slot("ledger", Ledger())
 // This is saved apart from the ledger in turn, since an older page would drop it from there.
 live aside = storage.slot("set-aside", SetAside())
 
-internal live history = History { ledger: @ledger.value, aside: @aside.value }
+// Answers a question about the two together. With a full ledger, it's measurably slower to return
+// the History, or to keep it in a live value.
+internal fn consult<Answer: Owned>(question: fn(History) -> Answer) -> Answer {
+  question(History { ledger: @ledger.value, aside: @aside.value })
+}
 
 // A day doesn't show in the ledger until its last count has ended.
 live is_being_entered =
   today.phase == :counting and today.market.kind == :wholesale and not today.is_replay
 
-pub live entries = @history.latest(if @is_being_entered { today.market.number } else { none })
-pub live way_to_fill = directions.way_to_fill(@history, today.day)
+live withheld = if @is_being_entered { some(today.market.number) } else { none }
+
+pub live entries = consult(history => history.latest(@withheld))
+pub live way_to_fill = consult(history => directions.way_to_fill(history, today.day))
 
 // A tab that was asleep may not have heard of another's entry, or of its fresh start.
 internal fn catch_up() {
@@ -32,7 +38,7 @@ internal fn catch_up() {
 internal fn has_finished(market: Market) -> Bool {
   if market.kind != :wholesale { return false }
   catch_up()
-  @history.has_finished(market.number)
+  consult(history => history.has_finished(market.number))
 }
 
 // Enters today in the ledger, if it's due there.

@@ -22,6 +22,6 @@ fn street_number() -> MarketNumber {
 
 fn wholesale_number() -> MarketNumber {
   bookkeeping.catch_up()
-  numbers = numbers_to_draw(bookkeeping.history, today.market.number)
+  numbers = bookkeeping.consult(history => numbers_to_draw(history, today.market.number))
   numbers[Random.below(numbers.size)]
 }

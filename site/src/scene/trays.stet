@@ -9,9 +9,7 @@ const largest_radius = 30.0
 // the wider of the two.
 pub data Tray { outline: Bounds, label_width: F64 }
 
-fn Tray.width(self, scale: F64) -> F64 {
-  max(@outline.width() * scale, @label_width) + spacing
-}
+fn Tray.width(self, scale: F64) -> F64 { max(@outline.width() * scale, @label_width) + spacing }
 
 // One line of trays, which is the layers from `first` up to `end`.
 data Shelf { first: Int, end: Int, width: F64, height: F64 }
